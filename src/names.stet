@@ -1,0 +1,34 @@
+// The names of species and counties, which observers spell in different ways.
+import unicode
+
+// `text` is the name as it was written. Two names mean the same thing if they have the same `key`.
+pub data Name { text: Text, key: Text }
+
+pub fn species(text: Str) -> Name { Name { text, key: key_of(text) } }
+
+pub fn county(text: Str) -> Name { Name { text, key: key_of(text).trim_suffix(" county") } }
+
+fn key_of(text: Str) -> Text {
+  var plain = ""
+  for c in unicode.name_key(text).chars {
+    match c {
+      '\'' | '‘' | '’' => {}
+      '-' | '–' | '.' => plain.push(' ')
+      else => plain.push_char(c)
+    }
+  }
+
+  unicode.words(plain).join(" ")
+}
+
+test "case, hyphens, apostrophes and full stops don't matter" {
+  expect species("Black-capped Chickadee").key == species("black capped  CHICKADEE").key
+  expect species("Cooper’s Hawk").key == species(each("Cooper's Hawk", "Coopers hawk")).key
+  expect species("Mésange").key == species("Me\u{301}sange").key
+  expect species("Wren").key != species("House Wren").key
+}
+
+test "a county may be named with the word County or without it" {
+  expect county("St. Mary's County").key == county("st marys").key
+  expect county("Baltimore City").key != county("Baltimore County").key
+}

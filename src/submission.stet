@@ -1,0 +1,138 @@
+// Finds the checklist in the text of a message, among its greetings, quotations and signature.
+import time
+import unicode
+import ./line { Line }
+import ./names { Name }
+import ./problems { Problem, Reason }
+
+// Where and when birds were seen, as far as that's been said.
+pub data Outing { county: Name? = none, date: time.Date? = none }
+
+// A species line. `outing` has the headings above it, or the line's own date if it has one.
+pub data Entry { species: Name, outing: Outing, line: Line }
+
+pub data Submission { entries: List<Entry> = [], problems: List<Problem> = [] }
+
+// Reads the texts of one message. A heading holds until the next like it, or the end of its text.
+pub fn read(texts: [Text]) -> Submission {
+  var submission = Submission {}, has_checklist = false
+  for text in texts {
+    var reader = Reader {}
+    reader.read(text)
+    if not reader.has_checklist { continue }
+    has_checklist = true
+    submission.entries.extend(reader.entries)
+    submission.problems.extend(reader.problems)
+    for heading in reader.unused_headings {
+      submission.problems.push(Problem { reason: :unused_heading, about: heading })
+    }
+  }
+
+  if not has_checklist { submission.problems.push(Problem { reason: :no_checklist }) }
+  submission
+}
+
+// A line's text, with each run of whitespace made one space, and what it was read as.
+data Row { text: Text, kind: Kind }
+
+type Kind = blank | county(Name?) | date(time.Date?) | species(Line) | other
+
+fn Row.new(written: Str) -> Row {
+  text = unicode.words(written.trim_prefix("\u{feff}")).join(" ")
+  Row { kind: kind_of(text), text }
+}
+
+fn kind_of(text: Str) -> Kind {
+  if text.is_empty() or text.starts_with(">") or is_attribution(text) { return :blank }
+  if text.cut(':') is (label, some(after)) {
+    value = after.trim()
+    match label.trim().lower_ascii() {
+      "county" => return :county(if line.is_name(value) { names.county(value) } else { none })
+      "date" => return :date(time.Date.parse(value))
+      else => {}
+    }
+  }
+
+  if line.parse(text) is some(parsed) { :species(parsed) } else { :other }
+}
+
+// "On Saturday, Ann Lee wrote:" may be wrapped over two lines.
+fn is_attribution(text: Str) -> Bool { text.starts_with("On ") or text.ends_with("wrote:") }
+
+fn Row.is_checklist(self) -> Bool { @kind is :county(_) | :date(_) | :species(_) }
+
+// Outlook quotes a message with no ">", below a copy of its header. A forward looks the same.
+fn starts_copied_message(rows: [Row]) -> Bool {
+  header_lines = 12
+  rows[0].text.trim_prefix("*").starts_with("From:")
+    and rows.first_items(header_lines).any(row => row.text.trim_prefix("*").starts_with("Subject:"))
+}
+
+// Returns the rows that come before any copied message.
+fn own_rows(text: Str) -> List<Row> {
+  var rows = text.lines().map(written => Row(written))
+  for at in 0..rows.size {
+    if starts_copied_message(rows[at..]) { return copy rows[..at] }
+  }
+
+  rows
+}
+
+// Reads one text.
+type Reader {
+  outing: Outing = Outing {},
+  has_bad_county: Bool = false,
+  has_bad_date: Bool = false,
+  has_checklist: Bool = false,
+  unused_headings: List<Text> = [],
+  entries: List<Entry> = [],
+  problems: List<Problem> = [],
+}
+
+fn Reader.read(edit self, text: Str) {
+  rows = own_rows(text)
+  signature_at = rows.find_where(row => row.text == "--") else rows.size
+  for paragraph in rows[..signature_at].split_where(row => row.kind is :blank) {
+    is_list = paragraph.any(row => row.is_checklist())
+    if is_list { @has_checklist = true }
+    for row in paragraph { @read_row(row, is_list) }
+  }
+
+  for row in rows[signature_at..] {
+    if row.kind is :species(_) { @refuse(row, :in_signature) }
+  }
+}
+
+fn Reader.read_row(edit self, row: Row, is_in_list: Bool) {
+  match row.kind {
+    :county(county) => {
+      @outing.county = county
+      @has_bad_county = county is none
+      if @has_bad_county { @refuse(row, :bad_county) } else { @unused_headings.push(row.text) }
+    }
+    :date(date) => {
+      @outing.date = date
+      @has_bad_date = date is none
+      if @has_bad_date { @refuse(row, :bad_date) } else { @unused_headings.push(row.text) }
+    }
+    :species(parsed) => {
+      @unused_headings.clear()
+      if @has_bad_county or (@has_bad_date and parsed.date is none) {
+        @refuse(row, :bad_heading)
+        return
+      }
+
+      outing = Outing { county: @outing.county, date: parsed.date else @outing.date }
+      @entries.push(Entry { species: names.species(parsed.species), outing, line: parsed })
+    }
+    // Prose is passed over, unless it could be a mistyped sighting.
+    :other => if is_in_list or row.text.bytes.any(byte => byte.is_digit()) {
+      @refuse(row, :unreadable_line)
+    }
+    :blank => {}
+  }
+}
+
+fn Reader.refuse(edit self, row: Row, reason: Reason) {
+  @problems.push(Problem { reason, about: row.text })
+}
