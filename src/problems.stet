@@ -1,13 +1,16 @@
 // What the club's compiler is told about mail that couldn't be used as it was written.
 
-pub table Reason  | message: Str {
-  no_checklist    | "no checklist was found"
-  unreadable_line | "not counted, since it isn't like \"Blue Jay, 3\" or \"Blue Jay, 3, 2027-05-01\""
-  bad_date        | "not a date like 2027-05-01"
-  bad_county      | "not the name of a county"
-  bad_heading     | "not counted, since a heading above it can't be read"
-  unused_heading  | "ignored, since no species is listed below it"
-  in_signature    | "not counted, since it's below the signature line"
+pub table Reason     | message: Str {
+  no_checklist       | "no checklist was found"
+  unreadable_line    | "not counted, since it isn't like \"Blue Jay, 3\" or \"Blue Jay, 3, 2027-05-01\""
+  bad_date           | "not a date like 2027-05-01"
+  bad_county         | "not the name of a county"
+  bad_heading        | "not counted, since a heading above it can't be read"
+  unused_heading     | "ignored, since no species is listed below it"
+  in_signature       | "not counted, since it's below the signature line"
+  needs_county       | "not counted, since it needs a \"County:\" heading above it"
+  needs_date         | "not counted, since it needs a date of its own or a \"Date:\" heading above it"
+  nothing_to_retract | "ignored, since there's no such sighting to retract"
 }
 
 // `about` is the line or the attachment that's at fault, or is empty for the whole message.
