@@ -1,6 +1,8 @@
 // What the club's compiler is told about mail that couldn't be used as it was written.
 
 pub table Reason     | message: Str {
+  no_sender          | "not counted, since it doesn't name exactly one sender"
+  damaged            | "damaged or cut short, so lines may be missing or wrong"
   no_checklist       | "no checklist was found"
   unreadable_line    | "not counted, since it isn't like \"Blue Jay, 3\" or \"Blue Jay, 3, 2027-05-01\""
   bad_date           | "not a date like 2027-05-01"

@@ -1,0 +1,37 @@
+// Reads what the club needs from one email.
+import extra/mime
+import ./checklist { Observer }
+import ./problems { Problem }
+import ./submission { Submission }
+
+// Where a message is, for someone who wants to look at it. `number` counts from 1 in each file.
+pub data Origin { file: Text, number: Int }
+
+pub data Message { origin: Origin, sender: Observer?, subject: Text, content: Submission }
+
+pub fn read(bytes: [u8], take origin: Origin) -> Message {
+  (root, faults) = mime.parse(bytes, mime.Limits {})
+  var content = read_content(root)
+  if not faults.is_empty() { content.problems.push(Problem { reason: :damaged }) }
+  Message {
+    origin,
+    sender: sender_of(root.headers),
+    subject: root.headers.get_text("subject") else "",
+    content,
+  }
+}
+
+// The sender decides what a message may retract, so it isn't guessed at.
+fn sender_of(headers: mime.Headers) -> Observer? {
+  [field] = headers.get_all("from") else return none
+  mailboxes = mime.parse_mailboxes_strict(field) catch _ { return none }
+  [mailbox] = mailboxes else return none
+  if not mailbox.address.contains("@") { return none }
+  address = mailbox.address.lower_ascii()
+  Observer { address, name: if mailbox.name.is_blank() { address } else { mailbox.name } }
+}
+
+fn read_content(root: mime.Part) -> Submission {
+  parts = root.body_parts("text/plain").filter(part => part.headers.content_type() == "text/plain")
+  submission.read(parts.map(part => part.text_lossy()))
+}

@@ -1,0 +1,41 @@
+// The text that the tool prints.
+import printf
+import unicode
+import ./mail { Message }
+import ./problems { Problem }
+import ./year_lists { FirstSeen, Tick }
+
+// One table for each county and year, with the species in the order that they were first seen.
+pub fn year_lists(firsts: Map<Tick, FirstSeen>) -> Text {
+  rows = firsts.entry_list().sorted_by(row => {
+    (row.key.county[..], row.key.year, row.value.date, row.key.species[..])
+  })
+
+  var tables = List<Text>()
+  for list in rows.chunks_by(row => (row.key.county[..], row.key.year)) {
+    county = list[0].value.records[0].sighting.county.text
+    cells = list.map(row => cells_of(row.value))
+    tables.push(
+      "{county} {list[0].key.year}: {list.size} species\n{unicode.format_table(cells, [])}"
+    )
+  }
+
+  tables.join("\n")
+}
+
+fn cells_of(first: FirstSeen) -> List<Text> {
+  var observers = first.records.map(record => record.observer)
+  observers.sort_by(observer => observer.address[..])
+  observers.dedup_by(observer => observer.address[..])
+  credit = observers.map(observer => observer.name).join("; ")
+  ["{first.date}", first.records[0].sighting.species.text, credit]
+}
+
+// One line that says where a problem is and what came of it.
+pub fn notice(message: Message, problem: Problem) -> Text {
+  var text = "{message.origin.file}: message {message.origin.number}"
+  if message.sender is some(sender) { text.add(" from {sender.address}") }
+  if not message.subject.is_empty() { text.add(" ({message.subject})") }
+  if not problem.about.is_empty() { text.add(": \"{problem.about}\"") }
+  printf.replace_control_chars("{text}: {problem.reason.message}")
+}
