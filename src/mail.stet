@@ -7,7 +7,13 @@ import ./submission { Submission }
 // Where a message is, for someone who wants to look at it. `number` counts from 1 in each file.
 pub data Origin { file: Text, number: Int }
 
-pub data Message { origin: Origin, sender: Observer?, subject: Text, content: Submission }
+pub data Message {
+  origin: Origin,
+  id: Text?,
+  sender: Observer?,
+  subject: Text,
+  content: Submission,
+}
 
 pub fn read(bytes: [u8], take origin: Origin) -> Message {
   (root, faults) = mime.parse(bytes, mime.Limits {})
@@ -15,10 +21,20 @@ pub fn read(bytes: [u8], take origin: Origin) -> Message {
   if not faults.is_empty() { content.problems.push(Problem { reason: :damaged }) }
   Message {
     origin,
+    id: ids_in(root.headers, "message-id").first(),
     sender: sender_of(root.headers),
     subject: root.headers.get_text("subject") else "",
     content,
   }
+}
+
+fn ids_in(headers: mime.Headers, field: Str) -> List<Text> {
+  value = headers.get(field) else return []
+
+  // Some programs leave out the angle brackets.
+  is_bare = not value.has('<') and value.words().count() == 1
+  ids = if is_bare { [value.utf8_lossy()] } else { mime.parse_message_ids(value) }
+  ids.filter(id => not id.is_empty())
 }
 
 // The sender decides what a message may retract, so it isn't guessed at.

@@ -38,3 +38,8 @@ test "a message that's cut short is read and reported" {
   expect summary("Content-Type: multipart/mixed; boundary=b\n\n--b\n\nJay, 1\n")
     == ["Jay, 1", "damaged: "]
 }
+
+test "a Message-ID is the same however it's laid out" {
+  expect parsed("Message-Id:{each(" <a@x>", "\n <a@x> (again)", " a@x")}\n\n").id == "a@x"
+  expect parsed(each("To: x\n\n", "Message-ID:\n\n", "Message-ID: <>\n\n")).id is none
+}

@@ -5,8 +5,9 @@ import cli
 import io
 import system
 import extra/mbox
+import ./inbox { Inbox }
 import ./ledger { Ledger }
-import ./mail { Message, Origin }
+import ./mail { Origin }
 import ./report
 import ./year_lists
 
@@ -20,7 +21,7 @@ Options is cli.Cli { files as "MBOX" }
 // The ways that a run can fail. Each one holds the message for the user.
 type Failure = read_failed(Text) | write_failed(Text)
 
-fn read_mbox(edit messages: List<Message>, file: cli.File?) {
+fn read_mbox(edit received: Inbox, file: cli.File?) {
   name = file?.text() else "standard input"
   {
     var input = io.reader_or_stdin(file?.path()), reader = mbox.Reader.new(), number = 0
@@ -28,7 +29,7 @@ fn read_mbox(edit messages: List<Message>, file: cli.File?) {
     while reader.next(() => input.next()) is some(stored) {
       if stored.is_folder_data() { continue }
       number += 1
-      messages.push(mail.read(stored.bytes, Origin { file: name, number }))
+      received.add(mail.read(stored.bytes, Origin { file: name, number }))
     }
   } catch e {
     fail Failure.read_failed(match e {
@@ -41,12 +42,12 @@ fn read_mbox(edit messages: List<Message>, file: cli.File?) {
 
 // Returns whether all the mail could be used as it was written.
 fn run(options: Options) -> Bool {
-  var messages = List<Message>()
-  if options.files.is_empty() { read_mbox(edit messages, none) }
-  for file in options.files { read_mbox(edit messages, file) }
+  var received = Inbox()
+  if options.files.is_empty() { read_mbox(edit received, none) }
+  for file in options.files { read_mbox(edit received, file) }
 
   var book = Ledger(), notices = List<Text>()
-  for message in messages {
+  for message in received.messages {
     for problem in book.receive(message) { notices.push(report.notice(message, problem)) }
   }
 

@@ -89,3 +89,19 @@ test "a reader that goes away ends the tool with 141" with scenarios {
     expect process.wait_for_exit(1m) == 141
   })
 }
+
+test "a Message-ID that's been seen changes nothing, in any file" with scenarios {
+  with_tool(() => {
+    first = email(ann, "1", "{kent}Jay, 1")
+    altered = email(each(ann, bob), "1", "{kent}Owl, 1\nJay, 1, 2027-01-01\nWren, some")
+    write_file("later", altered)
+    expect merged([first, first, altered], "later") == merged([first])
+  })
+}
+
+test "messages with no Message-ID aren't resends of each other" with scenarios {
+  with_tool(() => {
+    expect merged([email(ann, "", "{kent}Jay, 1"), email(bob, "", "{kent}Jay, 1")])
+      == CommandResult { stdout: "Kent 2027: 1 species\n2027-05-01  Jay  Ann Lee; Bob\n" }
+  })
+}

@@ -1,0 +1,22 @@
+// The club's mail, without resends.
+import ./mail { Message }
+
+pub type Inbox { pub readonly messages: List<Message>, ids: Set<Text> }
+  // `ids` is only an index of the messages.
+  claim every id: Text { @ids.has(id) == @messages.any(message => message.id == id) }
+
+pub fn Inbox.new() -> Inbox { Inbox { messages: [], ids: Set() } }
+
+pub fn Inbox.add(edit self, take message: Message) {
+  // A message whose Message-ID has been seen changes nothing, and any other is kept.
+  spec arrived = old message
+  spec is_resend = arrived.id is not none and (old @messages).any(seen => seen.id == arrived.id)
+  claim if is_resend { identical(self, old self) } else { @messages == old @messages + [arrived] }
+
+  if message.id is some(id) {
+    if @ids.has(id) { return }
+    @ids.add(id)
+  }
+
+  @messages.push(message)
+}
