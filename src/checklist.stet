@@ -3,35 +3,95 @@ import time
 import ./line { Count }
 import ./names { Name }
 import ./problems { Problem, Reason }
-import ./submission { Entry, Submission }
+import ./submission { Entry, Headings, Outing, Submission }
 
 // `address` is in lower case, and is what identifies an observer.
 pub data Observer { address: Text, name: Text }
 
 pub data Sighting { species: Name, count: Count, county: Name, date: time.Date }
 
-pub type Checklist { pub readonly observer: Observer, pub readonly sightings: List<Sighting> }
+// `headings` are the latest of each kind that the observer sent.
+pub type Checklist {
+  pub readonly observer: Observer,
+  pub readonly sightings: List<Sighting>,
+  headings: Headings,
+}
 
-pub fn Checklist.new(take observer: Observer) -> Checklist { Checklist { observer, sightings: [] } }
+pub fn Checklist.new(take observer: Observer) -> Checklist {
+  Checklist { observer, sightings: [], headings: Headings {} }
+}
 
-// Adds a message's lines, and returns a problem for each that couldn't be used.
+// Applies the checklist's first message or a correction, and returns all that's wrong with it.
 pub fn Checklist.apply(edit self, sent: Submission) -> List<Problem> {
-  var found = List<Problem>()
-  for entry in sent.entries {
-    sighting = sighting_of(entry) catch reason {
-      found.push(Problem { reason, about: entry.line.write() })
-      continue
-    }
+  claim @observer == old @observer
 
-    @sightings.push(sighting)
+  // A correction leaves alone the species that it doesn't name.
+  claim every sighting in old @sightings { @sightings.has(sighting) or names(sent, sighting) }
+
+  // Each line is compared with the checklist as it was, so one line can't replace another.
+  by_species = @sightings.group_by(sighting => sighting.species.key)
+  usual = outing_of(@sightings, @headings)
+  var retracted = Set<Sighting>(), added = List<Sighting>(), found = copy sent.problems
+  for entry in sent.entries {
+    change = change_for(entry, by_species.get(entry.species.key) else [], usual)
+    retracted.extend(change.retracted)
+    if change.added is some(sighting) { added.push(sighting) }
+    if change.remark is some(reason) { found.push(Problem { reason, about: entry.line.write() }) }
   }
 
+  @sightings.retain(sighting => not retracted.has(sighting))
+  @sightings.append(added)
+  if not sent.headings.counties.is_empty() { @headings.counties = sent.headings.counties }
+  if not sent.headings.dates.is_empty() { @headings.dates = sent.headings.dates }
   found
 }
 
-fn sighting_of(entry: Entry) -> Sighting {
-  if entry.line.count is :counted(0) { fail Reason.nothing_to_retract }
-  county = entry.outing.county else fail Reason.needs_county
-  date = entry.outing.date else fail Reason.needs_date
-  Sighting { species: entry.species, count: entry.line.count, county, date }
+spec fn names(sent: Submission, sighting: Sighting) -> Bool {
+  any entry in sent.entries { entry.species.key == sighting.species.key }
+}
+
+// What one line does.
+data Change { retracted: List<Sighting> = [], added: Sighting? = none, remark: Reason? = none }
+
+// `listed` is the checklist's sightings of the line's species.
+fn change_for(entry: Entry, listed: [Sighting], usual: Outing) -> Change {
+  matching = listed.filter(sighting => is_from(sighting, entry.outing))
+  if entry.line.count is :counted(0) {
+    return Change {
+      remark: if matching.is_empty() { :nothing_to_retract } else { none },
+      retracted: matching,
+    }
+  }
+
+  // If the species has one county and date, that sighting is meant, even if the line moves it.
+  is_single =
+    listed.all(other => other.date == listed[0].date and other.county.key == listed[0].county.key)
+  replaced = if is_single { copy listed } else { matching }
+  before = if replaced.is_empty() { usual } else { outing_of(replaced, Headings {}) }
+  county = entry.outing.county else before.county else return Change { remark: :needs_county }
+  date = entry.outing.date else before.date else return Change { remark: :needs_date }
+  Change {
+    remark: if replaced.is_empty() and not listed.is_empty() { :replaces_nothing } else { none },
+    retracted: replaced,
+    added: Sighting { species: entry.species, count: entry.line.count, county, date },
+  }
+}
+
+fn is_from(sighting: Sighting, outing: Outing) -> Bool {
+  (outing.county is none or outing.county?.key == sighting.county.key)
+    and (outing.date is none or outing.date == sighting.date)
+}
+
+// The county and the date that all of these agree on, if they do.
+fn outing_of(sightings: [Sighting], headings: Headings) -> Outing {
+  counties = sightings.map(sighting => sighting.county) + headings.counties
+  dates = sightings.map(sighting => sighting.date) + headings.dates
+  Outing {
+    county: if counties.all(county => county.key == counties[0].key) {
+      counties.first()
+    } else {
+      none
+    },
+    date: if dates.all(date => date == dates[0]) { dates.first() } else { none },
+  }
 }

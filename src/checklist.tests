@@ -21,3 +21,56 @@ test "a sighting needs a county and a date" {
   expect after(["Jay, 3, 2027-05-01\nCounty: Kent\nOwl, 1"])
     == ["needs_county: Jay, 3, 2027-05-01", "needs_date: Owl, 1"]
 }
+
+test "a corrected line replaces its species, and keeps what it doesn't give" {
+  first = "{kent}Jay, 3\nWren, 1"
+  wren = "Kent: Wren, 1, 2027-05-01"
+  expect after([first, "jay, 4"]) == [wren, "Kent: jay, 4, 2027-05-01"]
+  expect after([first, "Jay, 3"]) == [wren, "Kent: Jay, 3, 2027-05-01"]
+  expect after([first, "Jay, 3, 2027-05-09"]) == [wren, "Kent: Jay, 3, 2027-05-09"]
+  expect after([first, "County: York\nJay, 3"]) == [wren, "York: Jay, 3, 2027-05-01"]
+}
+
+test "a count of 0 retracts, unless the line gives another date or county" {
+  first = "{kent}Jay, 3"
+  expect after([first, each("Jay, 0", "Jay, 0, 2027-05-01", "County: kent\nJay, 0")]) == []
+  expect after([first, "{each("Date: 2027-05-02", "County: York")}\nJay, 0"])
+    == ["Kent: Jay, 3, 2027-05-01", "nothing_to_retract: Jay, 0"]
+}
+
+test "a species that's added takes the checklist's county and date" {
+  owl = "Kent: Owl, 1, 2027-05-01"
+  expect after(["{kent}Jay, 3", "Jay, 0\nOwl, 1"]) == [owl]
+  expect after(["{kent}Jay, 3", "Jay, 0", "Owl, 1"]) == [owl]
+  expect after(["{kent}1 Owl", "Owl, 1"]) == [
+    owl,
+    "unreadable_line: 1 Owl",
+    "unused_heading: County: Kent",
+    "unused_heading: Date: 2027-05-01",
+  ]
+}
+
+test "among several sightings of a species, a correction goes by the date" {
+  first = "County: Kent\nJay, 1, 2027-05-01\nJay, 2, 2027-05-02"
+  both: List<Text> = ["Kent: Jay, 1, 2027-05-01", "Kent: Jay, 2, 2027-05-02"]
+  expect after([first, "Jay, 9, 2027-05-02"]) == [both[0], "Kent: Jay, 9, 2027-05-02"]
+  expect after([first, "Jay, 0, 2027-05-01"]) == [both[1]]
+  expect after([first, "Jay, 0"]) == []
+  expect after([first, "Jay, 9\nOwl, 1"]) == both + ["needs_date: Jay, 9", "needs_date: Owl, 1"]
+  expect after([first, "Jay, 9, 2027-05-03"])
+    == both + ["Kent: Jay, 9, 2027-05-03", "replaces_nothing: Jay, 9, 2027-05-03"]
+}
+
+test "a line that was sent twice is corrected as one" {
+  expect after(["{kent}Jay, 3\nJay, 3", "Jay, 3, 2027-05-09"]) == ["Kent: Jay, 3, 2027-05-09"]
+}
+
+test "two lines of one correction don't replace each other" {
+  expect after(["{kent}Jay, 3", "Jay, 1\nJay, 2, 2027-05-02"])
+    == ["Kent: Jay, 1, 2027-05-01", "Kent: Jay, 2, 2027-05-02"]
+}
+
+test "a corrected line that can't be read retracts nothing" {
+  expect after(["{kent}Jay, 3", "Date: May 2\nJay, 4"])
+    == ["Kent: Jay, 3, 2027-05-01", "bad_date: Date: May 2", "bad_heading: Jay, 4"]
+}

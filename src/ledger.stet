@@ -1,17 +1,50 @@
-// All the checklists in the inbox.
-import ./checklist { Checklist }
+// All the checklists in the inbox, and who may correct each.
+import ./checklist { Checklist, Observer }
 import ./mail { Message }
 import ./problems { Problem }
 
-pub type Ledger { pub readonly checklists: List<Checklist> }
+// `positions` gives the checklist that each Message-ID began or corrected.
+pub type Ledger { pub readonly checklists: List<Checklist>, positions: Map<Text, Size> }
+  claim every _, at in @positions { at < @checklists.size }
 
-pub fn Ledger.new() -> Ledger { Ledger { checklists: [] } }
+pub fn Ledger.new() -> Ledger { Ledger { checklists: [], positions: Map() } }
 
-// Returns all that's wrong with the message.
+// Takes a message as a correction or as a new checklist, and returns all that's wrong with it.
 pub fn Ledger.receive(edit self, message: Message) -> List<Problem> {
+  // A checklist only changes if the message replies to it, and comes from its sender.
+  claim @checklists.size >= old @checklists.size
+  claim every at, list in old @checklists {
+    @checklists[at] == list
+      or (message.reply_to is some(id)
+        and (old @positions).get(id) == at
+        and message.sender?.address == list.observer.address)
+  }
+
+  // A checklist never changes hands.
+  claim every at, list in old @checklists { @checklists[at].observer == list.observer }
+
+  // A Message-ID only ever leads to a checklist of that message's sender.
+  claim every id, at in @positions {
+    (old @positions).get(id) == at
+      or (message.id == id and message.sender?.address == @checklists[at].observer.address)
+  }
+
   sender = message.sender else return [Problem { reason: :no_sender }]
-  var list = Checklist(sender)
-  found = message.content.problems + list.apply(message.content)
-  @checklists.push(list)
+  corrected = @corrected_by(message, sender)
+  at = corrected else @checklists.size
+  if corrected is none { @checklists.push(Checklist(sender)) }
+  if message.id is some(id) { @positions[id] = at }
+
+  var found = @checklists[at].apply(message.content)
+  if corrected is none and message.reply_to is some(id) and not message.content.entries.is_empty() {
+    found.insert(0, Problem { reason: :not_a_correction, about: "In-Reply-To: <{id}>" })
+  }
+
   found
+}
+
+// The position of the checklist that the message replies to, if that's the sender's own.
+fn Ledger.corrected_by(self, message: Message, sender: Observer) -> Size? {
+  at = try @positions.get(try message.reply_to)
+  if @checklists[at].observer.address == sender.address { at } else { none }
 }

@@ -10,6 +10,7 @@ pub data Origin { file: Text, number: Int }
 pub data Message {
   origin: Origin,
   id: Text?,
+  reply_to: Text?,
   sender: Observer?,
   subject: Text,
   content: Submission,
@@ -22,10 +23,16 @@ pub fn read(bytes: [u8], take origin: Origin) -> Message {
   Message {
     origin,
     id: ids_in(root.headers, "message-id").first(),
+    reply_to: parent_of(root.headers),
     sender: sender_of(root.headers),
     subject: root.headers.get_text("subject") else "",
     content,
   }
+}
+
+// References lists a whole thread, and ends with the message that's replied to.
+fn parent_of(headers: mime.Headers) -> Text? {
+  ids_in(headers, "in-reply-to").first() else ids_in(headers, "references").last()
 }
 
 fn ids_in(headers: mime.Headers, field: Str) -> List<Text> {

@@ -43,3 +43,9 @@ test "a Message-ID is the same however it's laid out" {
   expect parsed("Message-Id:{each(" <a@x>", "\n <a@x> (again)", " a@x")}\n\n").id == "a@x"
   expect parsed(each("To: x\n\n", "Message-ID:\n\n", "Message-ID: <>\n\n")).id is none
 }
+
+test "In-Reply-To names the parent, or else the end of References does" {
+  expect parsed("References: <a@x> <b@x>\nIn-Reply-To: <c@x>\n\n").reply_to == "c@x"
+  expect parsed("References: <a@x>\n <b@x>\n\n").reply_to == "b@x"
+  expect parsed("Subject: Re: list\n\n").reply_to is none
+}

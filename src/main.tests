@@ -105,3 +105,66 @@ test "messages with no Message-ID aren't resends of each other" with scenarios {
       == CommandResult { stdout: "Kent 2027: 1 species\n2027-05-01  Jay  Ann Lee; Bob\n" }
   })
 }
+
+fn reply(sender: Str, id: Str, parent: Str, body: Str, headers: Str = "") -> Text {
+  email(sender, id, body, "In-Reply-To: <{parent}>\n{headers}")
+}
+
+test "a retraction passes the first-seen date on, and the last one removes the species"
+    with scenarios {
+  with_tool(() => {
+    var messages: List<Text> = [
+      email(ann, "a", "{kent}Jay, 1"),
+      email(ann, "b", "County: Kent\nJay, 1, 2027-06-01"),
+      reply("ANN@x.org", "c", "a", "Jay, 0\n\n> Jay, 1"),
+    ]
+
+    expect merged(messages)
+      == CommandResult { stdout: "Kent 2027: 1 species\n2027-06-01  Jay  Ann Lee\n" }
+    messages.push(reply(ann, "d", "b", "Jay, 0"))
+    expect merged(messages) == CommandResult {}
+
+    // A late resend doesn't bring it back.
+    expect merged(messages + [messages[0]]) == CommandResult {}
+  })
+}
+
+test "a reply to one's own correction corrects the same checklist" with scenarios {
+  with_tool(() => {
+    result = merged([
+      email(ann, "a", "{kent}Jay, 1\nWren, 1"),
+      reply(ann, "b", "a", "Owl, 1"),
+      reply(ann, "c", each("a", "b"), "Owl, 0\nJay, 0"),
+    ])
+
+    expect result == CommandResult { stdout: "Kent 2027: 1 species\n2027-05-01  Wren  Ann Lee\n" }
+  })
+}
+
+test "someone else's reply retracts nothing, but may be their own checklist" with scenarios {
+  with_tool(() => {
+    result = merged([email(ann, "a", "{kent}Jay, 1"), reply(bob, "b", "a", "{kent}Jay, 0\nOwl, 1")])
+
+    expect result == CommandResult {
+      exit_code: 1,
+      stdout: "Kent 2027: 2 species\n2027-05-01  Jay  Ann Lee\n2027-05-01  Owl  Bob\n",
+      stderr: """
+        birdlist: inbox: message 2 from bob@x.org: "In-Reply-To: <a>": retracts nothing, since it isn't a reply to a checklist of the sender's
+        birdlist: inbox: message 2 from bob@x.org: "Jay, 0": ignored, since there's no such sighting to retract
+
+        """,
+    }
+  })
+}
+
+test "a checklist can't be taken over by reusing its Message-ID" with scenarios {
+  with_tool(() => {
+    result = merged([
+      email(ann, "a", "{kent}Jay, 1"),
+      email(bob, "a", "{kent}Jay, 1"),
+      reply("\"ann@x.org\" <bob@x.org>", "b", "a", "Jay, 0"),
+    ])
+
+    expect result.stdout == "Kent 2027: 1 species\n2027-05-01  Jay  Ann Lee\n"
+  })
+}

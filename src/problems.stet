@@ -8,11 +8,13 @@ pub table Reason     | message: Str {
   bad_date           | "not a date like 2027-05-01"
   bad_county         | "not the name of a county"
   bad_heading        | "not counted, since a heading above it can't be read"
-  unused_heading     | "ignored, since no species is listed below it"
+  unused_heading     | "no species line was read below it"
   in_signature       | "not counted, since it's below the signature line"
   needs_county       | "not counted, since it needs a \"County:\" heading above it"
   needs_date         | "not counted, since it needs a date of its own or a \"Date:\" heading above it"
   nothing_to_retract | "ignored, since there's no such sighting to retract"
+  replaces_nothing   | "added, but it replaces none of the checklist's sightings of that species"
+  not_a_correction   | "retracts nothing, since it isn't a reply to a checklist of the sender's"
 }
 
 // `about` is the line or the attachment that's at fault, or is empty for the whole message.

@@ -11,7 +11,13 @@ pub data Outing { county: Name? = none, date: time.Date? = none }
 // A species line. `outing` has the headings above it, or the line's own date if it has one.
 pub data Entry { species: Name, outing: Outing, line: Line }
 
-pub data Submission { entries: List<Entry> = [], problems: List<Problem> = [] }
+pub data Headings { counties: List<Name> = [], dates: List<time.Date> = [] }
+
+pub data Submission {
+  entries: List<Entry> = [],
+  headings: Headings = Headings {},
+  problems: List<Problem> = [],
+}
 
 // Reads the texts of one message. A heading holds until the next like it, or the end of its text.
 pub fn read(texts: [Text]) -> Submission {
@@ -22,6 +28,8 @@ pub fn read(texts: [Text]) -> Submission {
     if not reader.has_checklist { continue }
     has_checklist = true
     submission.entries.extend(reader.entries)
+    submission.headings.counties.extend(reader.headings.counties)
+    submission.headings.dates.extend(reader.headings.dates)
     submission.problems.extend(reader.problems)
     for heading in reader.unused_headings {
       submission.problems.push(Problem { reason: :unused_heading, about: heading })
@@ -84,6 +92,7 @@ type Reader {
   has_bad_county: Bool = false,
   has_bad_date: Bool = false,
   has_checklist: Bool = false,
+  headings: Headings = Headings {},
   unused_headings: List<Text> = [],
   entries: List<Entry> = [],
   problems: List<Problem> = [],
@@ -108,12 +117,16 @@ fn Reader.read_row(edit self, row: Row, is_in_list: Bool) {
     :county(county) => {
       @outing.county = county
       @has_bad_county = county is none
-      if @has_bad_county { @refuse(row, :bad_county) } else { @unused_headings.push(row.text) }
+      name = county else return @refuse(row, :bad_county)
+      @headings.counties.push(name)
+      @unused_headings.push(row.text)
     }
     :date(date) => {
       @outing.date = date
       @has_bad_date = date is none
-      if @has_bad_date { @refuse(row, :bad_date) } else { @unused_headings.push(row.text) }
+      day = date else return @refuse(row, :bad_date)
+      @headings.dates.push(day)
+      @unused_headings.push(row.text)
     }
     :species(parsed) => {
       @unused_headings.clear()
