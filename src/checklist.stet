@@ -25,22 +25,20 @@ pub fn Checklist.new(take observer: Observer) -> Checklist {
 pub fn Checklist.apply(edit self, sent: Submission) -> List<Problem> {
   claim @observer == old @observer
 
-  // A correction leaves alone the species that it doesn't name.
-  claim every sighting in old @sightings { @sightings.has(sighting) or names(sent, sighting) }
+  // A correction leaves alone the species that it doesn't name, unless it only corrects headings.
+  claim sent.is_only_headings()
+    or every sighting in old @sightings { @sightings.has(sighting) or names(sent, sighting) }
 
-  // Each line is compared with the checklist as it was, so one line can't replace another.
-  by_species = @sightings.group_by(sighting => sighting.species.key)
-  usual = outing_of(@sightings, @headings)
-  var retracted = Set<Sighting>(), added = List<Sighting>(), found = copy sent.problems
-  for entry in sent.entries {
-    change = change_for(entry, by_species.get(entry.species.key) else [], usual)
-    retracted.extend(change.retracted)
-    if change.added is some(sighting) { added.push(sighting) }
-    if change.remark is some(reason) { found.push(Problem { reason, about: entry.line.write() }) }
+  // With no species line, it keeps every species and count.
+  claim if sent.entries.is_empty() { has_same_birds(@sightings, old @sightings) }
+
+  found = if sent.is_only_headings() and not @sightings.is_empty() {
+    move_all(edit @sightings, sent.headings)
+  } else {
+    usual = outing_of(@sightings, @headings)
+    sent.problems + replace_lines(edit @sightings, sent.entries, usual)
   }
 
-  @sightings.retain(sighting => not retracted.has(sighting))
-  @sightings.append(added)
   if not sent.headings.counties.is_empty() { @headings.counties = sent.headings.counties }
   if not sent.headings.dates.is_empty() { @headings.dates = sent.headings.dates }
   found
@@ -48,6 +46,45 @@ pub fn Checklist.apply(edit self, sent: Submission) -> List<Problem> {
 
 spec fn names(sent: Submission, sighting: Sighting) -> Bool {
   any entry in sent.entries { entry.species.key == sighting.species.key }
+}
+
+spec fn has_same_birds(a: [Sighting], b: [Sighting]) -> Bool {
+  a.size == b.size and every at in 0..a.size {
+    a[at].species == b[at].species and a[at].count == b[at].count
+  }
+}
+
+// Gives every sighting the corrected county or date, if it's clear which one was wrong.
+fn move_all(edit sightings: List<Sighting>, headings: Headings) -> List<Problem> {
+  county = headings.counties.first()
+  date = headings.dates.first()
+  before = outing_of(sightings, Headings {})
+  if (county is not none and before.county is none) or (date is not none and before.date is none) {
+    return [Problem { reason: :unclear_move }]
+  }
+
+  for edit sighting in sightings {
+    if county is some(name) { sighting.county = name }
+    if date is some(day) { sighting.date = day }
+  }
+
+  []
+}
+
+// Each line is compared with the checklist as it was, so one line can't replace another.
+fn replace_lines(edit sightings: List<Sighting>, entries: [Entry], usual: Outing) -> List<Problem> {
+  by_species = sightings.group_by(sighting => sighting.species.key)
+  var retracted = Set<Sighting>(), added = List<Sighting>(), found = List<Problem>()
+  for entry in entries {
+    change = change_for(entry, by_species.get(entry.species.key) else [], usual)
+    retracted.extend(change.retracted)
+    if change.added is some(sighting) { added.push(sighting) }
+    if change.remark is some(reason) { found.push(Problem { reason, about: entry.line.write() }) }
+  }
+
+  sightings.retain(sighting => not retracted.has(sighting))
+  sightings.append(added)
+  found
 }
 
 // What one line does.

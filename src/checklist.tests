@@ -74,3 +74,21 @@ test "a corrected line that can't be read retracts nothing" {
   expect after(["{kent}Jay, 3", "Date: May 2\nJay, 4"])
     == ["Kent: Jay, 3, 2027-05-01", "bad_date: Date: May 2", "bad_heading: Jay, 4"]
 }
+
+test "a reply with only a heading moves the whole checklist" {
+  first = "{kent}Jay, 3\nWren, X"
+  expect after([first, "Sorry!\n\nCounty: York"])
+    == ["York: Jay, 3, 2027-05-01", "York: Wren, X, 2027-05-01"]
+  expect after([first, "Date: 2026-05-01", "Owl, 1"])
+    == ["Kent: Jay, 3, 2026-05-01", "Kent: Wren, X, 2026-05-01", "Kent: Owl, 1, 2026-05-01"]
+}
+
+test "nothing is moved if the reply may mean something else" {
+  jay = "Kent: Jay, 3, 2027-05-01"
+  expect after(["{kent}Jay, 3", "County: York\n1 Owl"])
+    == [jay, "unreadable_line: 1 Owl", "unused_heading: County: York"]
+  expect after(["{kent}Jay, 3", "County: York\nCounty: Lee"])
+    == [jay, "unused_heading: County: York", "unused_heading: County: Lee"]
+  expect after(["{kent}Jay, 3\nOwl, 1, 2027-04-30", "Date: 2027-05-02"])
+    == [jay, "Kent: Owl, 1, 2027-04-30", "unclear_move: "]
+}

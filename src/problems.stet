@@ -14,6 +14,7 @@ pub table Reason     | message: Str {
   needs_date         | "not counted, since it needs a date of its own or a \"Date:\" heading above it"
   nothing_to_retract | "ignored, since there's no such sighting to retract"
   replaces_nothing   | "added, but it replaces none of the checklist's sightings of that species"
+  unclear_move       | "nothing was moved, since the checklist has several such dates or counties"
   not_a_correction   | "retracts nothing, since it isn't a reply to a checklist of the sender's"
 }
 

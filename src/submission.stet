@@ -19,6 +19,15 @@ pub data Submission {
   problems: List<Problem> = [],
 }
 
+// Whether this has a county, a date or both, and nothing else that could be part of a checklist.
+pub fn Submission.is_only_headings(self) -> Bool {
+  @entries.is_empty()
+    and @problems.all(problem => problem.reason is :unused_heading)
+    and @headings.counties.size <= 1
+    and @headings.dates.size <= 1
+    and @headings != Headings {}
+}
+
 // Reads the texts of one message. A heading holds until the next like it, or the end of its text.
 pub fn read(texts: [Text]) -> Submission {
   var submission = Submission {}, has_checklist = false
