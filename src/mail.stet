@@ -1,4 +1,5 @@
 // Reads what the club needs from one email.
+import zone
 import extra/mime
 import ./checklist { Observer }
 import ./problems { Problem }
@@ -11,6 +12,7 @@ pub data Message {
   origin: Origin,
   id: Text?,
   reply_to: Text?,
+  sent_at: Moment?,
   sender: Observer?,
   subject: Text,
   content: Submission,
@@ -24,6 +26,7 @@ pub fn read(bytes: [u8], take origin: Origin) -> Message {
     origin,
     id: ids_in(root.headers, "message-id").first(),
     reply_to: parent_of(root.headers),
+    sent_at: time_of(root.headers),
     sender: sender_of(root.headers),
     subject: root.headers.get_text("subject") else "",
     content,
@@ -42,6 +45,13 @@ fn ids_in(headers: mime.Headers, field: Str) -> List<Text> {
   is_bare = not value.has('<') and value.words().count() == 1
   ids = if is_bare { [value.utf8_lossy()] } else { mime.parse_message_ids(value) }
   ids.filter(id => not id.is_empty())
+}
+
+// A time with no known zone is taken as UTC.
+fn time_of(headers: mime.Headers) -> Moment? {
+  var parsed = try zone.parse_email_date(try headers.get_text("date"))
+  if parsed.offset is none { parsed.offset = 0 }
+  parsed.moment()
 }
 
 // The sender decides what a message may retract, so it isn't guessed at.

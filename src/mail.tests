@@ -49,3 +49,9 @@ test "In-Reply-To names the parent, or else the end of References does" {
   expect parsed("References: <a@x>\n <b@x>\n\n").reply_to == "b@x"
   expect parsed("Subject: Re: list\n\n").reply_to is none
 }
+
+test "the time that a message was sent allows for its zone" {
+  expect parsed("Date: Thu, 1 Jan 1970 {each("02:00 +0100", "01:00")}\n\n").sent_at
+    == Moment.epoch() + 1h
+  expect parsed("Date: soon\n\n").sent_at is none
+}

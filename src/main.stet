@@ -8,6 +8,7 @@ import extra/mbox
 import ./inbox { Inbox }
 import ./ledger { Ledger }
 import ./mail { Origin }
+import ./order
 import ./report
 import ./year_lists
 
@@ -40,17 +41,24 @@ fn read_mbox(edit received: Inbox, file: cli.File?) {
   }
 }
 
+// Returns the corrected checklists, and a notice for each problem, in the inbox's order.
+fn merge(received: Inbox) -> (Ledger, List<Text>) {
+  var book = Ledger(), notices = List.filled(received.messages.size, List<Text>())
+  for at in order.of(received.messages) {
+    message = received.messages[at]
+    notices[at] = book.receive(message).map(problem => report.notice(message, problem))
+  }
+
+  (book, notices.flat_map(lines => lines))
+}
+
 // Returns whether all the mail could be used as it was written.
 fn run(options: Options) -> Bool {
   var received = Inbox()
   if options.files.is_empty() { read_mbox(edit received, none) }
   for file in options.files { read_mbox(edit received, file) }
 
-  var book = Ledger(), notices = List<Text>()
-  for message in received.messages {
-    for problem in book.receive(message) { notices.push(report.notice(message, problem)) }
-  }
-
+  (book, notices) = merge(received)
   output = report.year_lists(year_lists.first_seen(book.checklists))
   io.with_stdout(print => print(output)) catch e {
     fail Failure.write_failed("the output is incomplete: {e.text()}")

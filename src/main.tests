@@ -168,3 +168,15 @@ test "a checklist can't be taken over by reusing its Message-ID" with scenarios 
     expect result.stdout == "Kent 2027: 1 species\n2027-05-01  Jay  Ann Lee\n"
   })
 }
+
+test "the latest correction wins, even in an inbox that's newest first" with scenarios {
+  with_tool(() => {
+    result = merged([
+      reply(ann, "c", "a", "Jay, 1, 2027-05-03", "Date: 4 May 2027 08:00 -0400\n"),
+      reply(ann, "b", "a", "Jay, 1, 2027-05-02", "Date: 4 May 2027 09:00 +0000\n"),
+      email(ann, "a", "{kent}Jay, 1"),
+    ])
+
+    expect result == CommandResult { stdout: "Kent 2027: 1 species\n2027-05-03  Jay  Ann Lee\n" }
+  })
+}

@@ -1,0 +1,42 @@
+import ./submission
+
+type Few = Int where 0 <= it < 6
+
+// A message whose Message-ID is its position.
+data Stub { parent: Few? = none, second: Few? = none }
+
+fn order_of(stubs: [Stub]) -> List<Size> {
+  of(List.filled_by(stubs.size, at => Message {
+    origin: mail.Origin { file: "inbox", number: at + 1 },
+    id: "{at}",
+    reply_to: stubs[at].parent.map(parent => "{parent}"),
+    sent_at: stubs[at].second.map(second => Moment.from_seconds(second)),
+    sender: none,
+    subject: "",
+    content: submission.Submission {},
+  }))
+}
+
+test "messages go by time, with ties in the inbox's order and undated ones last" {
+  expect order_of([Stub {}, Stub { second: 2 }, Stub { second: 1 }, Stub { second: 1 }])
+    == [2, 3, 1, 0]
+}
+
+test "a reply waits for its parent, even if the sender's clock was slow" {
+  stubs = [
+    Stub { parent: 1, second: 0 },
+    Stub { parent: 3, second: 2 },
+    Stub { parent: 3, second: 3 },
+    Stub { second: 4 },
+  ]
+  expect order_of(stubs) == [3, 1, 0, 2]
+}
+
+test "circles of replies, and replies to missing mail, aren't lost" {
+  expect order_of([Stub { parent: 0 }, Stub { parent: 2 }, Stub { parent: 1 }, Stub { parent: 5 }])
+    == [3, 0, 1, 2]
+}
+
+test "each message takes effect once" (stubs: List<Stub>) {
+  expect order_of(stubs).sorted() == List.filled_by(stubs.size, at => Size(at))
+}
