@@ -21,7 +21,7 @@ pub data Message {
 pub fn read(bytes: [u8], take origin: Origin) -> Message {
   (root, faults) = mime.parse(bytes, mime.Limits {})
   var content = read_content(root)
-  if not faults.is_empty() { content.problems.push(Problem { reason: :damaged }) }
+  if not faults.is_empty() { content.problems.push_unique(Problem { reason: :damaged }) }
   Message {
     origin,
     id: ids_in(root.headers, "message-id").first(),
@@ -64,7 +64,51 @@ fn sender_of(headers: mime.Headers) -> Observer? {
   Observer { address, name: if mailbox.name.is_blank() { address } else { mailbox.name } }
 }
 
+// Reads the body, and then each attached text file.
 fn read_content(root: mime.Part) -> Submission {
-  parts = root.body_parts("text/plain").filter(part => part.headers.content_type() == "text/plain")
-  submission.read(parts.map(part => part.text_lossy()))
+  var texts = List<Text>(), found = List<Problem>()
+  body = root.body_parts("text/plain")
+  for part in body {
+    if part.headers.content_type() == "text/plain" { texts.push(text_of(part, edit found)) }
+  }
+
+  // Text with a file name may have been read as the body already.
+  in_body = Set.of(body.map(part => (part.body_start, part.end)))
+  for part in root.attachments() {
+    if in_body.has((part.body_start, part.end)) or is_never_a_checklist(part.headers) { continue }
+    text = if is_text_file(part.headers) { text_of(part, edit found) } else { "" }
+    if submission.has_checklist(text) {
+      texts.push(text)
+    } else {
+      name = part.headers.file_name() else part.headers.content_type()
+      found.push(Problem { reason: :unread_attachment, about: name })
+    }
+  }
+
+  var content = submission.read(texts)
+  content.problems.append(found)
+  content
+}
+
+// A character that can't be decoded becomes U+FFFD, so its line is refused and the rest are read.
+fn text_of(part: mime.Part, edit found: List<Problem>) -> Text {
+  _ = part.decoded_body_strict() catch _ {
+    found.push(Problem { reason: :damaged, about: part.headers.file_name() else "" })
+  }
+
+  part.text_lossy()
+}
+
+// Some programs send every file as application/octet-stream, so the name counts too.
+fn is_text_file(headers: mime.Headers) -> Bool {
+  name = (headers.file_name() else "").lower_ascii()
+  headers.content_type() is "text/plain" | "text/csv"
+    or name.ends_with(".txt")
+    or name.ends_with(".csv")
+}
+
+// Photos, recordings and digital signatures are passed over without a word.
+fn is_never_a_checklist(headers: mime.Headers) -> Bool {
+  kind = headers.content_type()
+  kind.cut('/').0 is "image" | "audio" | "video" or kind.ends_with("-signature")
 }

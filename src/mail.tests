@@ -55,3 +55,54 @@ test "the time that a message was sent allows for its zone" {
     == Moment.epoch() + 1h
   expect parsed("Date: soon\n\n").sent_at is none
 }
+
+fn multipart(kind: Str, parts: [Text]) -> Text {
+  "Content-Type: multipart/{kind}; boundary=b\n\n{parts.map(part => "--b\n{part}\n").join("")}--b--\n"
+}
+
+fn attached(kind: Str, name: Str, base64: Str) -> Text {
+  """
+    Content-Type: {kind}
+    Content-Disposition: attachment; filename="{name}"
+    Content-Transfer-Encoding: base64
+
+    {base64}
+    """
+}
+
+const owl_base64: Str = "T3dsLCAx"  // Owl, 1
+
+test "the body and each attached text file are read once" {
+  file = each(
+    attached("text/plain", "list", owl_base64),
+    attached("application/octet-stream", "LIST.TXT", owl_base64),
+    attached("text/plain", "utf-16.txt", "//5PAHcAbAAsACAAMQA="),
+    "Content-Disposition: inline; filename=list.txt\n\nOwl, 1",
+  )
+
+  expect summary(multipart("mixed", ["\nJay, 1", file])) == ["Jay, 1", "Owl, 1"]
+  expect summary(multipart("mixed", ["\nSee attached.", file])) == ["Owl, 1"]
+  expect summary(file) == ["Owl, 1"]
+}
+
+test "an attachment that isn't read is reported, unless it's a photo or the like" {
+  message = multipart("mixed", [
+    "\nJay, 1",
+    attached("image/jpeg", "owl.jpg", owl_base64),
+    attached("application/pdf", "list.pdf", owl_base64),
+    attached("text/plain", "owl.txt", "T3ds"),
+    "Content-Type: message/rfc822\n\nFrom: bob@x.org\n\nOwl, 1",
+  ])
+
+  expect summary(message) == [
+    "Jay, 1",
+    "unread_attachment: list.pdf",
+    "unread_attachment: owl.txt",
+    "unread_attachment: message/rfc822",
+  ]
+}
+
+test "a damaged attachment is read and reported" {
+  expect summary(multipart("mixed", [attached("text/plain", "a.txt", "T3ds!LCAx")]))
+    == ["Owl, 1", "damaged: a.txt"]
+}

@@ -3,6 +3,7 @@
 pub table Reason     | message: Str {
   no_sender          | "not counted, since it doesn't name exactly one sender"
   damaged            | "damaged or cut short, so lines may be missing or wrong"
+  unread_attachment  | "not read, since it isn't a text file with a checklist in it"
   no_checklist       | "no checklist was found"
   unreadable_line    | "not counted, since it isn't like \"Blue Jay, 3\" or \"Blue Jay, 3, 2027-05-01\""
   bad_date           | "not a date like 2027-05-01"

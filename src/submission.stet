@@ -30,12 +30,14 @@ pub fn Submission.is_only_headings(self) -> Bool {
 
 // Reads the texts of one message. A heading holds until the next like it, or the end of its text.
 pub fn read(texts: [Text]) -> Submission {
-  var submission = Submission {}, has_checklist = false
+  if not texts.any(text => has_checklist(text)) {
+    return Submission { problems: [Problem { reason: :no_checklist }] }
+  }
+
+  var submission = Submission {}
   for text in texts {
     var reader = Reader {}
     reader.read(text)
-    if not reader.has_checklist { continue }
-    has_checklist = true
     submission.entries.extend(reader.entries)
     submission.headings.counties.extend(reader.headings.counties)
     submission.headings.dates.extend(reader.headings.dates)
@@ -45,9 +47,10 @@ pub fn read(texts: [Text]) -> Submission {
     }
   }
 
-  if not has_checklist { submission.problems.push(Problem { reason: :no_checklist }) }
   submission
 }
+
+pub fn has_checklist(text: Str) -> Bool { own_rows(text).any(row => row.is_checklist()) }
 
 // A line's text, with each run of whitespace made one space, and what it was read as.
 data Row { text: Text, kind: Kind }
@@ -100,7 +103,6 @@ type Reader {
   outing: Outing = Outing {},
   has_bad_county: Bool = false,
   has_bad_date: Bool = false,
-  has_checklist: Bool = false,
   headings: Headings = Headings {},
   unused_headings: List<Text> = [],
   entries: List<Entry> = [],
@@ -112,7 +114,6 @@ fn Reader.read(edit self, text: Str) {
   signature_at = rows.find_where(row => row.text == "--") else rows.size
   for paragraph in rows[..signature_at].split_where(row => row.kind is :blank) {
     is_list = paragraph.any(row => row.is_checklist())
-    if is_list { @has_checklist = true }
     for row in paragraph { @read_row(row, is_list) }
   }
 

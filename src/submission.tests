@@ -46,6 +46,10 @@ test "a line that may be a mistyped sighting is reported" {
   expect summary(["Jay, 1\nCounty: Kent"]) == ["Jay, 1|?|?", "unused_heading: County: Kent"]
 }
 
+test "a mistyped sighting is reported even if the checklist is in another text" {
+  expect summary(["Also 2 Owls", "Jay, 1"]) == ["Jay, 1|?|?", "unreadable_line: Also 2 Owls"]
+}
+
 test "what a reply quotes isn't read" {
   quoted = each(
     "On Sat, 1 May 2027 at 09:00, Ann <ann@x.org>\nwrote:\n> County: Kent\n> Owl, 1",
