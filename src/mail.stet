@@ -2,6 +2,7 @@
 import zone
 import extra/mime
 import ./checklist { Observer }
+import ./html_text
 import ./problems { Problem }
 import ./submission { Submission }
 
@@ -69,7 +70,8 @@ fn read_content(root: mime.Part) -> Submission {
   var texts = List<Text>(), found = List<Problem>()
   body = root.body_parts("text/plain")
   for part in body {
-    if part.headers.content_type() == "text/plain" { texts.push(text_of(part, edit found)) }
+    text = text_of(part, edit found)
+    texts.push(if part.headers.content_type() == "text/html" { html_text.of(text) } else { text })
   }
 
   // Text with a file name may have been read as the body already.

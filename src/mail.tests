@@ -106,3 +106,9 @@ test "a damaged attachment is read and reported" {
   expect summary(multipart("mixed", [attached("text/plain", "a.txt", "T3ds!LCAx")]))
     == ["Owl, 1", "damaged: a.txt"]
 }
+
+test "HTML is read only if there's no plain version" {
+  page: Text = "Content-Type: text/html\n\n<p>Owl,&nbsp;1</p><blockquote>Wren, 1</blockquote>"
+  expect summary(page) == ["Owl, 1"]
+  expect summary(multipart("alternative", ["\nJay, 1", page])) == ["Jay, 1"]
+}
