@@ -1,6 +1,6 @@
 // One observer's checklist, with the sightings on it that still stand.
 import time
-import ./line { Count }
+import ./line { Count, Line }
 import ./names { Name }
 import ./problems { Problem, Reason }
 import ./submission { Entry, Headings, Outing, Submission }
@@ -9,6 +9,8 @@ import ./submission { Entry, Headings, Outing, Submission }
 pub data Observer { address: Text, name: Text }
 
 pub data Sighting { species: Name, count: Count, county: Name, date: time.Date }
+
+pub fn Sighting.line(self) -> Line { Line { species: @species.text, count: @count, date: @date } }
 
 // `headings` are the latest of each kind that the observer sent.
 pub type Checklist {

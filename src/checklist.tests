@@ -2,10 +2,7 @@
 fn after(texts: [Text]) -> List<Text> {
   var checklist = Checklist(Observer { address: "ann@x.org", name: "Ann" }), found = List<Problem>()
   for text in texts { found.append(checklist.apply(submission.read([text]))) }
-  standing = checklist.sightings.map(seen => {
-    written = line.Line { species: seen.species.text, count: seen.count, date: seen.date }
-    "{seen.county.text}: {written.write()}"
-  })
+  standing = checklist.sightings.map(seen => "{seen.county.text}: {seen.line().write()}")
 
   standing + found.map(problem => "{problem.reason.name}: {problem.about}")
 }

@@ -1,4 +1,4 @@
-// birdlist [MBOX...]
+// birdlist [--checklists] [MBOX...]
 //
 // Reads the club's inbox, prints the year lists, and reports the mail that couldn't be used.
 import cli
@@ -15,6 +15,7 @@ import ./year_lists
 // Merges emailed bird checklists into county year lists.
 data Options {
   files: List<cli.File>,  // the club's inbox, or standard input if there's none
+  checklists: Bool,       // print each checklist as it now stands, and not the year lists
 }
 
 Options is cli.Cli { files as "MBOX" }
@@ -59,7 +60,12 @@ fn run(options: Options) -> Bool {
   for file in options.files { read_mbox(edit received, file) }
 
   (book, notices) = merge(received)
-  output = report.year_lists(year_lists.first_seen(book.checklists))
+  output = if options.checklists {
+    report.checklists(book.checklists)
+  } else {
+    report.year_lists(year_lists.first_seen(book.checklists))
+  }
+
   io.with_stdout(print => print(output)) catch e {
     fail Failure.write_failed("the output is incomplete: {e.text()}")
   }

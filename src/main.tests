@@ -180,3 +180,31 @@ test "the latest correction wins, even in an inbox that's newest first" with sce
     expect result == CommandResult { stdout: "Kent 2027: 1 species\n2027-05-03  Jay  Ann Lee\n" }
   })
 }
+
+test "--checklists writes back the lines that stand" with scenarios {
+  with_tool(() => {
+    messages = [
+      email(ann, "a", "{kent}Jay,03\nWren, x\nOwl, 1"),
+      email(bob, "b", "{kent}Jay, 1\nCounty: York\nOwl, 2, 2027-04-30"),
+      email(bob, "c", "{kent}Crow, 1"),
+      reply(ann, "d", "a", "Owl, 0"),
+      reply(bob, "e", "c", "Crow, 0"),
+    ]
+
+    expect merged(messages, "--checklists") == CommandResult {
+      stdout: """
+        Observer: ann@x.org
+        County: Kent
+        Jay, 3, 2027-05-01
+        Wren, X, 2027-05-01
+
+        Observer: bob@x.org
+        County: Kent
+        Jay, 1, 2027-05-01
+        County: York
+        Owl, 2, 2027-04-30
+
+        """,
+    }
+  })
+}

@@ -1,6 +1,7 @@
 // The text that the tool prints.
 import printf
 import unicode
+import ./checklist { Checklist }
 import ./mail { Message }
 import ./problems { Problem }
 import ./year_lists { FirstSeen, Tick }
@@ -29,6 +30,23 @@ fn cells_of(first: FirstSeen) -> List<Text> {
   observers.dedup_by(observer => observer.address[..])
   credit = observers.map(observer => observer.name).join("; ")
   ["{first.date}", first.records[0].sighting.species.text, credit]
+}
+
+// Writes each checklist that has any sightings, in the form that observers send.
+pub fn checklists(lists: [Checklist]) -> Text {
+  var texts = List<Text>()
+  for list in lists {
+    if list.sightings.is_empty() { continue }
+    var text = "Observer: {printf.replace_control_chars(list.observer.address)}\n"
+    for run in list.sightings.chunks_by(sighting => sighting.county.key[..]) {
+      text.add("County: {run[0].county.text}\n")
+      for sighting in run { text.add("{sighting.line().write()}\n") }
+    }
+
+    texts.push(text)
+  }
+
+  texts.join("\n")
 }
 
 // One line that says where a problem is and what came of it.
