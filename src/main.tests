@@ -1,4 +1,5 @@
 // These tests run the real main on a simulated machine.
+import tasks
 import server/scenarios { CommandResult, run_command, start_command, write_file }
 
 fn with_tool(scene: fn()) { scenarios.run(main, autostart: false, scene) }
@@ -206,5 +207,127 @@ test "--checklists writes back the lines that stand" with scenarios {
 
         """,
     }
+  })
+}
+
+// The model has few of each thing, so that messages often overlap. Each is in its printed order.
+type Who = ann | bob
+type Place = kent | york
+type Bird = jay | owl
+
+table Day  | year: Int | text: Str {
+  eve      | 2026      | "2026-12-31"
+  new_year | 2027      | "2027-01-01"
+  may      | 2027      | "2027-05-01"
+}
+
+data Seen { place: Place, day: Day, bird: Bird }
+
+// `parent` and `resent` choose among the letters so far. A resend reuses that letter's Message-ID.
+data Letter { who: Who, parent: u8?, resent: u8?, lines: List<(Seen, Bool)> }
+
+// `list` is the position of the letter that began the checklist.
+data Standing { list: Int, who: Who, seen: Seen }
+
+fn letter_text(letter: Letter, id: Int, parent: Int?) -> Text {
+  var body = "", headers = "Date: 1 Jun {2000 + id} 09:00 +0000\n"
+  if parent is some(other) { headers.add("In-Reply-To: <{other}>\n") }
+  for (seen, is_zero) in letter.lines {
+    count = if is_zero { 0 } else { 2 }
+    body.add("County: {seen.place.name}\n{seen.bird.name}, {count}, {seen.day.text}\n")
+  }
+
+  email("{letter.who.name} <{letter.who.name}@x.org>", "{id}", body, headers)
+}
+
+fn model_apply(edit standing: List<Standing>, list: Int, letter: Letter) {
+  before = standing.filter(old_one => old_one.list == list).map(old_one => old_one.seen)
+  for (seen, is_zero) in letter.lines {
+    is_single = Set.of(before.filter(other => other.bird == seen.bird)).size == 1
+    standing.retain(other => {
+      is_moved = is_single and not is_zero and other.seen.bird == seen.bird
+      not (other.list == list and (other.seen == seen or is_moved))
+    })
+  }
+
+  for (seen, is_zero) in letter.lines {
+    if not is_zero { standing.push(Standing { list, who: letter.who, seen }) }
+  }
+}
+
+fn model_output(standing: [Standing]) -> Text {
+  var tables = List<Text>()
+  for place in Place.all {
+    for year in [2026, 2027] {
+      var rows = "", listed = List<Bird>()
+      for day in Day.all.filter(day => day.year == year) {
+        for bird in Bird.all {
+          seen = Seen { place, day, bird }
+          credit = Who.all.filter(who => standing.any(one => one.who == who and one.seen == seen))
+          if credit.is_empty() or listed.has(bird) { continue }
+          listed.push(bird)
+          rows.add("{day.text}  {bird.name}  {credit.map(who => who.name).join("; ")}\n")
+        }
+      }
+
+      if not listed.is_empty() {
+        tables.push("{place.name} {year}: {listed.size} species\n{rows}")
+      }
+    }
+  }
+
+  tables.join("\n")
+}
+
+test "matches a simple model" (letters: List<Letter>, is_newest_first: Bool) with scenarios {
+  var originals = List<Text>(), resends = List<Text>()
+  var sent = List<(Who, Int)>(), standing = List<Standing>()
+  for letter in letters {
+    parent = if sent.is_empty() { none } else { letter.parent.map(n => Int(n) % sent.size) }
+    if letter.resent is some(n) and n % 3 == 0 and not sent.is_empty() {
+      resends.push(letter_text(letter, Int(n) / 3 % sent.size, parent))
+      continue
+    }
+
+    list = if parent is some(at) and sent[at].0 == letter.who { sent[at].1 } else { sent.size }
+    originals.push(letter_text(letter, sent.size, parent))
+    sent.push((letter.who, list))
+    model_apply(edit standing, list, letter)
+  }
+
+  if is_newest_first { originals.reverse() }
+  with_tool(() => {
+    expect merged(originals + resends).stdout == model_output(standing)
+  })
+}
+
+const varied: Str = """
+  From: Ann <ann@x.org>
+  Message-ID: <a>
+  In-Reply-To: <b>
+  Date: 1 May 2027 09:00 +0100
+  Content-Type: multipart/mixed; boundary=b
+
+  --b
+  Content-Type: text/html
+
+  <p>County: Kent<br>Jay, 1, 2027-05-01</p><blockquote>Owl, 1</blockquote>
+  --b
+  Content-Disposition: attachment; filename=a.txt
+  Content-Transfer-Encoding: base64
+
+  T3dsLCAx
+  --b--
+  """
+
+// Changes one byte of a valid message, or truncates the message there.
+test "damaged input doesn't hang the program" (position: u16, new_byte: u8?) {
+  var input = copy varied.bytes
+  index = Int(position) % input.size
+  if new_byte is some(byte) { input[index] = byte } else { input.truncate(index) }
+  _ = tasks.isolated(limits: tasks.Limits { cpu: :total(1s), memory: 1 << 28 }, () => {
+    var received = Inbox()
+    received.add(mail.read(input, Origin { file: "inbox", number: 1 }))
+    report.year_lists(year_lists.first_seen(merge(received).0.checklists)).size
   })
 }
