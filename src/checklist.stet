@@ -28,8 +28,14 @@ pub fn Checklist.apply(edit self, sent: Submission) -> List<Problem> {
   claim @observer == old @observer
 
   // A correction leaves alone the species that it doesn't name, unless it only corrects headings.
-  claim sent.is_only_headings()
-    or every sighting in old @sightings { @sightings.has(sighting) or names(sent, sighting) }
+  claim sent.is_only_headings() or every sighting in old @sightings {
+    @sightings.has(sighting) or is_named(sent.entries, sighting)
+  }
+
+  // A line such as "Blue Jay, 0" retracts the species, unless the message also lists it again.
+  claim every sighting in @sightings {
+    not is_withdrawn(sent.entries, sighting) or is_listed(sent.entries, sighting)
+  }
 
   // With no species line, it keeps every species and count.
   claim if sent.entries.is_empty() { has_same_birds(@sightings, old @sightings) }
@@ -46,8 +52,24 @@ pub fn Checklist.apply(edit self, sent: Submission) -> List<Problem> {
   found
 }
 
-spec fn names(sent: Submission, sighting: Sighting) -> Bool {
-  any entry in sent.entries { entry.species.key == sighting.species.key }
+spec fn is_named(entries: [Entry], sighting: Sighting) -> Bool {
+  any entry in entries { entry.species.key == sighting.species.key }
+}
+
+spec fn is_withdrawn(entries: [Entry], sighting: Sighting) -> Bool {
+  any entry in entries {
+    entry.species.key == sighting.species.key and is_bare_zero(entry)
+  }
+}
+
+spec fn is_bare_zero(entry: Entry) -> Bool {
+  entry.line.count is :counted(0) and entry.outing.county is none and entry.outing.date is none
+}
+
+spec fn is_listed(entries: [Entry], sighting: Sighting) -> Bool {
+  sighting.count is not :counted(0) and any entry in entries {
+    entry.species == sighting.species and entry.line.count == sighting.count
+  }
 }
 
 spec fn has_same_birds(a: [Sighting], b: [Sighting]) -> Bool {
@@ -58,6 +80,8 @@ spec fn has_same_birds(a: [Sighting], b: [Sighting]) -> Bool {
 
 // Gives every sighting the corrected county or date, if it's clear which one was wrong.
 fn move_all(edit sightings: List<Sighting>, headings: Headings) -> List<Problem> {
+  claim has_same_birds(sightings, old sightings)
+
   county = headings.counties.first()
   date = headings.dates.first()
   before = outing_of(sightings, Headings {})
@@ -75,10 +99,29 @@ fn move_all(edit sightings: List<Sighting>, headings: Headings) -> List<Problem>
 
 // Each line is compared with the checklist as it was, so one line can't replace another.
 fn replace_lines(edit sightings: List<Sighting>, entries: [Entry], usual: Outing) -> List<Problem> {
+  claim every sighting in old sightings { sightings.has(sighting) or is_named(entries, sighting) }
+  claim every sighting in sightings {
+    not is_withdrawn(entries, sighting) or is_listed(entries, sighting)
+  }
+
+  claim if entries.is_empty() { sightings == old sightings }
+
   by_species = sightings.group_by(sighting => sighting.species.key)
   var retracted = Set<Sighting>(), added = List<Sighting>(), found = List<Problem>()
-  for entry in entries {
-    change = change_for(entry, by_species.get(entry.species.key) else [], usual)
+  for at, entry in entries {
+    invariant every sighting in retracted { is_named(entries, sighting) }
+    invariant every sighting in added { is_listed(entries, sighting) }
+    invariant every sighting in sightings {
+      not is_withdrawn(entries[..at], sighting) or retracted.has(sighting)
+    }
+
+    listed: [Sighting] = by_species.get(entry.species.key) else []
+    prove every sighting in listed { sighting.species.key == entry.species.key }
+    prove every sighting in sightings {
+      sighting.species.key != entry.species.key or listed.has(sighting)
+    }
+
+    change = change_for(entry, listed, usual)
     retracted.extend(change.retracted)
     if change.added is some(sighting) { added.push(sighting) }
     if change.remark is some(reason) { found.push(Problem { reason, about: entry.line.write() }) }
@@ -94,6 +137,17 @@ data Change { retracted: List<Sighting> = [], added: Sighting? = none, remark: R
 
 // `listed` is the checklist's sightings of the line's species.
 fn change_for(entry: Entry, listed: [Sighting], usual: Outing) -> Change {
+  claim every sighting in result.retracted { listed.has(sighting) }
+  claim if is_bare_zero(entry) {
+    every sighting in listed { result.retracted.has(sighting) }
+  }
+
+  claim if result.added is some(sighting) {
+    sighting.species == entry.species
+      and sighting.count == entry.line.count
+      and sighting.count is not :counted(0)
+  }
+
   matching = listed.filter(sighting => is_from(sighting, entry.outing))
   if entry.line.count is :counted(0) {
     return Change {
