@@ -76,8 +76,6 @@ pub proof fn reads_back(line: Line) {
 proof fn count_reads_back(count: Count) {
   claim parse_count(count.write()) == count
   claim count.write().size > 0 and every c in count.write().bytes { c >= '0' }
-
-  if count is :counted(birds) { number_reads_back(birds, 0) }
 }
 
 proof fn space_is_trimmed(field: [u8]) {
