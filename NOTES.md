@@ -15,3 +15,31 @@
 4. A species' first-seen date in a county's year list is the earliest among its sightings that haven't been retracted, and the credit goes to whoever saw it that day.
 5. A species is on a list exactly as long as it has a sighting there that hasn't been retracted.
 6. A checklist line that's read and written back has the same species, count and date.
+
+## Other rules
+**Reading mail**
+- A message with no Message-ID counts each time it appears, and can't be corrected.
+- The first copy of a Message-ID is the one that comes first in the files, even if it's damaged.
+- A message has to name exactly one sender. Addresses are compared without regard to case.
+- A reply's parent is its In-Reply-To, or if it has none, the last of its References.
+- Messages take effect in the order of their Date headers, with undated ones last, and a reply always after its parent.
+- Plain text is preferred to HTML. An attachment is read if it's plain text or CSV, by its type or its name. Any other is reported, apart from pictures, sound, video and digital signatures. A forwarded message isn't read.
+- A damaged message is read as far as possible, and reported.
+
+**Reading a checklist**
+- Dates are YYYY-MM-DD. A future date is accepted, and goes on that year's list.
+- A heading holds until the next of its kind, or the end of that body or attachment. Lines below a heading that can't be read aren't counted.
+- Quoted lines, struck-out HTML, a copied message below its From and Subject lines, and a signature below `--` aren't read.
+- Any other line is reported if it has a digit or shares a paragraph with checklist lines, and is otherwise taken for prose. A message with no checklist is reported once.
+- Names have no digits, commas or colons. Case, hyphens, apostrophes, full stops and a final "County" don't matter. Names aren't checked against any list, so a misspelling is another species or county.
+
+**Corrections**
+- A corrected line keeps the county and date that it doesn't give. An added species takes the checklist's, if it has just one of each. Otherwise the line is refused.
+- If a checklist has a species on several dates or in several counties, a line replaces only the sightings that agree with the date and county it gives. If none does, it's added and reported.
+- A count of 0 retracts only sightings that agree with any date and county that it gives.
+- A reply with only headings moves nothing if the checklist has several such dates or counties, or if the reply has a line that's reported.
+- A line that was refused isn't kept, so a correction has to send it again. Its notice is printed as long as its message is in the inbox.
+
+**Output**
+- Lists are in order of county and year, and species in order of first date and name. Observers who tie are all named, in order of address.
+- A name is spelled as it is in one of the first-seen sightings.
