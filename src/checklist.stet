@@ -27,8 +27,8 @@ pub fn Checklist.new(take observer: Observer) -> Checklist {
 pub fn Checklist.apply(edit self, sent: Submission) -> List<Problem> {
   claim @observer == old @observer
 
-  // A correction leaves alone the species that it doesn't name, unless it only corrects headings.
-  claim sent.is_only_headings() or every sighting in old @sightings {
+  // A correction with species lines leaves alone the species that it doesn't name.
+  claim sent.entries.is_empty() or every sighting in old @sightings {
     @sightings.has(sighting) or is_named(sent.entries, sighting)
   }
 

@@ -23,10 +23,13 @@ pub fn Ledger.receive(edit self, message: Message) -> List<Problem> {
   // A checklist never changes hands.
   claim every at, list in old @checklists { @checklists[at].observer == list.observer }
 
-  // A Message-ID only ever leads to a checklist of that message's sender.
+  // A Message-ID only leads to its sender's checklist that it began, or that it replied to.
   claim every id, at in @positions {
     (old @positions).get(id) == at
-      or (message.id == id and message.sender?.address == @checklists[at].observer.address)
+      or (message.id == id
+        and message.sender?.address == @checklists[at].observer.address
+        and (at == old @checklists.size
+          or (message.reply_to is some(parent) and (old @positions).get(parent) == at)))
   }
 
   sender = message.sender else return [Problem { reason: :no_sender }]
