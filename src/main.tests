@@ -210,6 +210,106 @@ test "--checklists writes back the lines that stand" with scenarios {
   })
 }
 
+const may_day: Str = "County: Kent\nDate: 2027-05-01\nBlue Jay, 3\nCooper's Hawk, 1\nOsprey, 2"
+const ann_wrote: Str = "On Saturday, May 1, 2027, Ann Lee <ann@x.org> wrote:"
+
+const without_hawk: Str =
+  "Kent 2027: 2 species\n2027-05-01  Blue Jay  Ann Lee\n2027-05-01  Osprey    Ann Lee\n"
+
+fn with_hawk(date: Str) -> Text {
+  """
+    Kent 2027: 3 species
+    {date}  Blue Jay       Ann Lee
+    {date}  Cooper's Hawk  Ann Lee
+    {date}  Osprey         Ann Lee
+
+    """
+}
+
+fn after_own_reply(body: Str, headers: Str = "") -> CommandResult {
+  merged([email(ann, "a", may_day), reply(ann, "b", "a", body, headers)])
+}
+
+fn divs(text: Str) -> Text {
+  text.replace("<", "&lt;").lines().map(written => "<div>{written}<br></div>").join("")
+}
+
+test "a retraction holds above an unmarked copy" with scenarios {
+  start = each(ann_wrote, "-------- Original message --------From: Ann Lee <ann@x.org>")
+  body = "Cooper's Hawk, 0\n\n{start}\n\n{may_day}"
+  with_tool(() => {
+    expect after_own_reply(body) == CommandResult { stdout: without_hawk }
+    expect after_own_reply(divs(body), "Content-Type: text/html\n")
+      == CommandResult { stdout: without_hawk }
+  })
+}
+
+test "nobody is credited with the birds in a copy" with scenarios {
+  with_tool(() => {
+    result = merged([
+      email(ann, "a", may_day),
+      reply(bob, "b", "a", "Nice list!\n    {ann_wrote}  \n \n {may_day}"),
+      reply(ann, "c", "a", "Cooper's Hawk, 0"),
+    ])
+
+    expect result == CommandResult {
+      exit_code: 1,
+      stdout: without_hawk,
+      stderr: "birdlist: inbox: message 2 from bob@x.org: no checklist was found\n",
+    }
+  })
+}
+
+test "a heading above a copy moves the checklist" with scenarios {
+  start =
+    "-------- Original message --------From: Ann Lee <ann@x.org> Date: 5/1/27 Subject: May Day"
+  with_tool(() => {
+    expect after_own_reply("Date: 2027-05-02\n{start}\n{may_day}")
+      == CommandResult { stdout: with_hawk("2027-05-02") }
+  })
+}
+
+test "an attachment is read after a body that ends with a copy" with scenarios {
+  body = """
+    --b
+    Content-Type: text/plain
+
+    The fix is attached.
+
+    On Saturday, May 1, 2027, Ann Lee
+    <ann@x.org> wrote:
+    {may_day}
+    --b
+    Content-Type: text/plain
+    Content-Disposition: attachment; filename=fix.txt
+
+    Cooper's Hawk, 0
+    --b--
+    """
+
+  with_tool(() => {
+    expect after_own_reply(body, "Content-Type: multipart/mixed; boundary=b\n")
+      == CommandResult { stdout: without_hawk }
+  })
+}
+
+test "a correction below a marked quotation is read" with scenarios {
+  page = "{divs(ann_wrote)}<blockquote>{divs(may_day)}</blockquote><div>Cooper's Hawk, 0</div>"
+  with_tool(() => {
+    expect after_own_reply("{ann_wrote}\n\n> Cooper's Hawk, 1\n\nCooper's Hawk, 0")
+      == CommandResult { stdout: without_hawk }
+    expect after_own_reply(page, "Content-Type: text/html\n")
+      == CommandResult { stdout: without_hawk }
+  })
+}
+
+test "a checklist that isn't a reply is read below \"wrote:\"" with scenarios {
+  with_tool(() => {
+    expect merged([email(ann, "a", "I kept notes, and this is what I wrote:\n\n{may_day}")])
+      == CommandResult { stdout: with_hawk("2027-05-01") }
+  })
+}
+
 // The model has few of each thing, so that messages often overlap. Each is in its printed order.
 type Who = ann | bob
 type Place = kent | york
