@@ -112,3 +112,110 @@ test "HTML is read only if there's no plain version" {
   expect summary(page) == ["Owl, 1"]
   expect summary(multipart("alternative", ["\nJay, 1", page])) == ["Jay, 1"]
 }
+
+// The lines that generated messages are made of. None of them starts a copy.
+table Phrase | text: Str {
+  blank      | ""
+  prose      | "On the whole a good day"
+  county     | "County: Kent"
+  date       | "Date: 2027-05-01"
+  jay        | "Jay, 1"
+  no_jay     | "Jay, 0"
+  mistyped   | "2 Owls"
+  from       | "From: my yard"
+  signature  | "-- "
+  quoted     | "> Owl, 1"
+  requoted   | "> Bob wrote:"
+}
+
+table Start | is_anywhere: Bool | text: Str {
+  wrote     | false             | "On 1 May 2027, Ann <ann@x.org> wrote:"
+  padded    | false             | " \twrote:\u{a0} "
+  ruled     | true              | "-----Original Message-----"
+  run_on    | true              | "-------- Original message --------From: Ann Date: 5/1/27"
+  shortest  | true              | "  --ORIGINAL MESSAGE"
+}
+
+table Thread | header: Str {
+  fresh      | ""
+  answer     | "In-Reply-To: <a@x>\n"
+  referring  | "References: <a@x>\n"
+  in_words   | "In-Reply-To: your message of Saturday\n"
+}
+
+// How a run of lines is sent. `is_html` doesn't apply to a file.
+data Piece { phrases: List<Phrase>, is_html: Bool }
+
+fn Piece.text(self) -> Text { @phrases.map(phrase => "{phrase.text}\n").join("") }
+
+// One part of a body, with `below` after the piece's own lines.
+fn Piece.part(self, below: Str = "") -> Text {
+  text = "{@text()}{below}"
+  if not @is_html { return "Content-Type: text/plain; charset=utf-8\n\n{text}" }
+  lines = text.lines().map(written => {
+    if written.starts_with(">") { return "<blockquote>{written[1..]}</blockquote>" }
+    "<div>{written.replace("<", "&lt;")}<br></div>"
+  })
+
+  "Content-Type: text/html; charset=utf-8\n\n{lines.join("")}"
+}
+
+fn Piece.file(self, below: Str = "") -> Text {
+  """
+    Content-Type: text/plain; charset=utf-8
+    Content-Disposition: attachment; filename=list.txt
+
+    {@text()}{below}
+    """
+}
+
+fn content_of(thread: Thread, parts: [Text]) -> Submission {
+  parsed("{thread.header}{multipart("mixed", parts)}").content
+}
+
+fn copy_of(start: Start, copied: Piece) -> Text {
+  "{start.text}\n\nSubject: May Day\n{copied.text()}"
+}
+
+// A picture in a body splits it into parts, so a copy may go on in `rest`.
+test "a body reads the same with a copy at its end as without" (
+  thread: Thread,
+  start: Start,
+  first: Piece,
+  own: Piece,
+  copied: Piece,
+  rest: Piece,
+  file: Piece,
+) {
+  if thread is :fresh and not start.is_anywhere { return }
+  with_copy = [first.part(), own.part(copy_of(start, copied)), file.file(), rest.part()]
+  expect content_of(thread, with_copy)
+    == content_of(thread, [first.part(), own.part(), file.file()])
+}
+
+test "an attachment reads the same with a copy at its end as without" (
+  thread: Thread,
+  start: Start,
+  body: Piece,
+  own: Piece,
+  copied: Piece,
+  other: Piece,
+) {
+  if not start.is_anywhere { return }
+  expect content_of(thread, [body.part(), own.file(copy_of(start, copied)), other.file()])
+    == content_of(thread, [body.part(), own.file(), other.file()])
+}
+
+test "\"wrote:\" hides nothing above a quotation, in a file or outside a reply" (
+  thread: Thread,
+  above: Piece,
+  below: Piece,
+) {
+  wrote = "Ann wrote:\n{below.text()}"
+  bare = "\n{below.text()}"
+  quotation = " \n> Owl, 1\n{below.text()}"
+  expect content_of(thread, [above.part("Ann wrote:\n{quotation}")])
+    == content_of(thread, [above.part("\n{quotation}")])
+  expect content_of(thread, [above.file(wrote)]) == content_of(thread, [above.file(bare)])
+  expect content_of(:fresh, [above.part(wrote)]) == content_of(:fresh, [above.part(bare)])
+}

@@ -324,17 +324,34 @@ table Day  | year: Int | text: Str {
 data Seen { place: Place, day: Day, bird: Bird }
 
 // `parent` and `resent` choose among the letters so far. A resend reuses that letter's Message-ID.
-data Letter { who: Who, parent: u8?, resent: u8?, lines: List<(Seen, Bool)> }
+// `copied` is sent as an unmarked copy of an old message, so the model takes no notice of it.
+data Letter {
+  who: Who,
+  parent: u8?,
+  resent: u8?,
+  lines: List<(Seen, Bool)>,
+  copied: List<(Seen, Bool)>,
+}
 
 // `list` is the position of the letter that began the checklist.
 data Standing { list: Int, who: Who, seen: Seen }
 
-fn letter_text(letter: Letter, id: Int, parent: Int?) -> Text {
-  var body = "", headers = "Date: 1 Jun {2000 + id} 09:00 +0000\n"
-  if parent is some(other) { headers.add("In-Reply-To: <{other}>\n") }
-  for (seen, is_zero) in letter.lines {
+fn lines_text(lines: [(Seen, Bool)]) -> Text {
+  var text = ""
+  for (seen, is_zero) in lines {
     count = if is_zero { 0 } else { 2 }
-    body.add("County: {seen.place.name}\n{seen.bird.name}, {count}, {seen.day.text}\n")
+    text.add("County: {seen.place.name}\n{seen.bird.name}, {count}, {seen.day.text}\n")
+  }
+
+  text
+}
+
+fn letter_text(letter: Letter, id: Int, parent: Int?) -> Text {
+  var body = lines_text(letter.lines), headers = "Date: 1 Jun {2000 + id} 09:00 +0000\n"
+  if parent is some(other) { headers.add("In-Reply-To: <{other}>\n") }
+  if not letter.copied.is_empty() {
+    start = if parent is none { "-- Original message" } else { ann_wrote }
+    body.add("{start}\n{lines_text(letter.copied)}")
   }
 
   email("{letter.who.name} <{letter.who.name}@x.org>", "{id}", body, headers)
