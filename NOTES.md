@@ -15,6 +15,8 @@
 4. A species' first-seen date in a county's year list is the earliest among its sightings that haven't been retracted, and the credit goes to whoever saw it that day.
 5. A species is on a list exactly as long as it has a sighting there that hasn't been retracted.
 6. A checklist line that's read and written back has the same species, count and date.
+7. A copy of an old message that starts in one of the ways that README.md lists never adds, restores or retracts a sighting.
+8. What I write above such a copy counts just as if the copy weren't there.
 
 ## Other rules
 **Reading mail**
@@ -29,9 +31,15 @@
 **Reading a checklist**
 - Dates are YYYY-MM-DD. A future date is accepted, and goes on that year's list.
 - A heading holds until the next of its kind, or the end of that body or attachment. Lines below a heading that can't be read aren't counted.
-- Quoted lines, struck-out HTML, a copied message below its From and Subject lines, and a signature below `--` aren't read.
+- Quoted lines, struck-out HTML and a signature below `--` aren't read.
 - Any other line is reported if it has a digit or shares a paragraph with checklist lines, and is otherwise taken for prose. A message with no checklist is reported once.
 - Names have no digits, commas or colons. Case, hyphens, apostrophes, full stops and a final "County" don't matter. Names aren't checked against any list, so a misspelling is another species or county.
+
+**Copies of old messages**
+- A message is a reply if it has In-Reply-To or References, even one that names no Message-ID.
+- A "wrote:" line that's itself quoted starts no copy, so the lines below it are read.
+- If a body comes in several parts, as it does around a picture, a copy runs on through the later ones. A part with a file name is an attachment, unless it's the only text that's shown.
+- An attachment with no checklist above its copy is reported like any other that has none.
 
 **Corrections**
 - A corrected line keeps the county and date that it doesn't give. An added species takes the checklist's, if it has just one of each. Otherwise the line is refused.

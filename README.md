@@ -35,6 +35,14 @@ To correct a checklist, reply to it from the same address, with just the lines t
 | `Blue Jay, 0` | retract a species |
 | only `County: Sussex` or `Date: 2027-05-02` | move the whole checklist |
 
+**Write corrections above the old message.** Some mail programs copy it into a reply without `>` marks. Nothing is counted or reported from the start of such a copy to the end of that body or attachment, though other attachments are still read. A copy starts at:
+
+- a line that ends with `wrote:`, in the body of a reply, unless the next thing that isn't blank is a marked quotation (a `>` line or an HTML blockquote). Lines below a marked quotation are read.
+- a line that begins with two or more hyphens and then `Original message`, in any case.
+- a `From:` line with a `Subject:` line shortly below it.
+
+No rule can recognize every copy. One that starts in any other way, as in another language, is read as your own lines, and can bring back a bird that you retracted. Delete such a copy before you send.
+
 The sender is whoever the From header names. The tool can't tell if that's forged.
 
 ## What's proved
@@ -46,4 +54,4 @@ The sender is whoever the From header names. The tool can't tell if that's forge
 - Any species line, written back, parses to the same species, count and date.
 
 ## What's only tested
-The proofs start from messages that have been read, and end before the lists are printed. So these are only tested: reading the mbox, headers, bodies and attachments; finding the lines in a message and what each one says; deciding that two spellings are one name; the order in which messages take effect; that a valid checklist or correction does take effect, and which sightings of a species it replaces; and the printed output. One test compares the whole program with a plain model on generated inboxes, and another runs a million sightings through it.
+The proofs start from messages that have been read, and end before the lists are printed. So these are only tested: reading the mbox, headers, bodies and attachments; leaving out a copy of an old message; finding the lines in a message and what each one says; deciding that two spellings are one name; the order in which messages take effect; that a valid checklist or correction does take effect, and which sightings of a species it replaces; and the printed output. One test compares the whole program with a plain model on generated inboxes, and another runs a million sightings through it.

@@ -14,7 +14,8 @@ table role_of(tag: Str) -> Role {
   else                                         => :in_line
 }
 
-// Returns the lines that a reader would see, without any that are quoted or struck out.
+// Returns the lines that a reader would see, without any that are struck out, and with a ">" line
+// in place of each quotation.
 pub fn of(source: Str) -> Text {
   var text = "", is_line_open = false, hidden_depth = 0, pre_depth = 0
   for token in html.tokenizer(source) {
@@ -30,11 +31,13 @@ pub fn of(source: Str) -> Text {
       }
     }
 
+    opens_quotation = role is :quotation and step > 0 and hidden_depth == 0
+
     // An end tag that closes nothing is ignored, as it is by a browser.
     if role is :hidden | :quotation { hidden_depth = max(hidden_depth + step, 0) }
     if role is :preformatted { pre_depth = max(pre_depth + step, 0) }
     separator: Str = match role {
-      :quotation => "\n\n"
+      :quotation => if opens_quotation { "\n>\n" } else { "\n\n" }
       :block | :preformatted => if is_line_open { "\n" } else { "" }
       :line_break => "\n"
       :cell => " "
@@ -54,8 +57,8 @@ test "lines end where a browser would end them" {
   expect of("<pre>Jay, 1\nOwl, 2</pre>") == "Jay, 1\nOwl, 2\n"
 }
 
-test "quotations, styles and struck-out text are left out" {
+test "styles and struck-out text are left out, and a quotation leaves only its mark" {
   expect of("<style>p, b</style>Jay, <s>1</s>2") == "Jay, 2"
   source = "</blockquote>a<blockquote>b<blockquote>c</blockquote>d</blockquote>e"
-  expect of(source).words().list() == ["a", "e"]
+  expect of(source).words().list() == ["a", ">", "e"]
 }

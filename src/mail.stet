@@ -2,6 +2,7 @@
 import zone
 import extra/mime
 import ./checklist { Observer }
+import ./copies
 import ./html_text
 import ./problems { Problem }
 import ./submission { Submission }
@@ -39,6 +40,11 @@ fn parent_of(headers: mime.Headers) -> Text? {
   ids_in(headers, "in-reply-to").first() else ids_in(headers, "references").last()
 }
 
+// A message is a reply even if its headers have no Message-ID that can be read.
+fn is_reply(headers: mime.Headers) -> Bool {
+  headers.get("in-reply-to") is not none or headers.get("references") is not none
+}
+
 fn ids_in(headers: mime.Headers, field: Str) -> List<Text> {
   value = headers.get(field) else return []
 
@@ -67,18 +73,20 @@ fn sender_of(headers: mime.Headers) -> Observer? {
 
 // Reads the body, and then each attached text file.
 fn read_content(root: mime.Part) -> Submission {
-  var texts = List<Text>(), found = List<Problem>()
+  var found = List<Problem>()
   body = root.body_parts("text/plain")
-  for part in body {
-    text = text_of(part, edit found)
-    texts.push(if part.headers.content_type() == "text/html" { html_text.of(text) } else { text })
-  }
+  var texts = own_texts(body, is_reply(root.headers), edit found)
 
   // Text with a file name may have been read as the body already.
   in_body = Set.of(body.map(part => (part.body_start, part.end)))
   for part in root.attachments() {
     if in_body.has((part.body_start, part.end)) or is_never_a_checklist(part.headers) { continue }
-    text = if is_text_file(part.headers) { text_of(part, edit found) } else { "" }
+    text = if is_text_file(part.headers) {
+      copies.trim_attachment(text_of(part, edit found))
+    } else {
+      ""
+    }
+
     if submission.has_checklist(text) {
       texts.push(text)
     } else {
@@ -90,6 +98,28 @@ fn read_content(root: mime.Part) -> Submission {
   var content = submission.read(texts)
   content.problems.append(found)
   content
+}
+
+// Returns what the sender wrote in the parts that are shown as the body.
+fn own_texts(parts: [mime.Part], is_in_reply: Bool, edit found: List<Problem>) -> List<Text> {
+  var texts = parts.map(part => {
+    text = text_of(part, edit found)
+    if part.headers.content_type() == "text/html" { html_text.of(text) } else { text }
+  })
+
+  // A file that's shown beside the sender's text is still an attachment.
+  var pieces = List<Int>()
+  for at, part in parts {
+    if parts.size > 1 and part.headers.file_name() is not none {
+      texts[at] = copies.trim_attachment(texts[at])
+    } else {
+      pieces.push(at)
+    }
+  }
+
+  trimmed = copies.trim_body(pieces.map(at => texts[at]), is_in_reply)
+  for piece, at in pieces { texts[at] = trimmed[piece] }
+  texts
 }
 
 // A character that can't be decoded becomes U+FFFD, so its line is refused and the rest are read.

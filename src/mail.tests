@@ -113,6 +113,24 @@ test "HTML is read only if there's no plain version" {
   expect summary(multipart("alternative", ["\nJay, 1", page])) == ["Jay, 1"]
 }
 
+test "a file that's shown in the body is still an attachment" {
+  header = "In-Reply-To: <a@x>\n"
+  inline_file = "Content-Disposition: inline; filename=list.txt\n\n"
+  file: Text = "{inline_file}I wrote:\nOwl, 1\n--Original message\nWren, 1"
+  body: Text = "\nJay, 1\nAnn wrote:\nCrow, 1"
+  nested = "Content-Type: multipart/mixed; boundary=c\n\n--c\n{file}\n--c--"
+  expect summary("{header}{multipart("mixed", [file, body])}") == ["Owl, 1", "Jay, 1"]
+  expect summary("{header}{multipart("mixed", [body, nested])}") == ["Jay, 1", "Owl, 1"]
+
+  // If it's all that's shown, it's the body.
+  expect summary("{header}{inline_file}{body}") == ["Jay, 1"]
+}
+
+test "a copy below its From and Subject lines runs to the end of the body" {
+  expect summary(multipart("mixed", ["\nJay, 1\n\nFrom: Ann\nSubject: List", "\nOwl, 1"]))
+    == ["Jay, 1"]
+}
+
 // The lines that generated messages are made of. None of them starts a copy.
 table Phrase | text: Str {
   blank      | ""

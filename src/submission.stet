@@ -28,7 +28,8 @@ pub fn Submission.is_only_headings(self) -> Bool {
     and @headings != Headings {}
 }
 
-// Reads the texts of one message. A heading holds until the next like it, or the end of its text.
+// Reads the texts of one message, which have had any copied message taken off. A heading holds
+// until the next like it, or the end of its text.
 pub fn read(texts: [Text]) -> Submission {
   if not texts.any(text => has_checklist(text)) {
     return Submission { problems: [Problem { reason: :no_checklist }] }
@@ -50,7 +51,7 @@ pub fn read(texts: [Text]) -> Submission {
   submission
 }
 
-pub fn has_checklist(text: Str) -> Bool { own_rows(text).any(row => row.is_checklist()) }
+pub fn has_checklist(text: Str) -> Bool { text.lines().any(written => Row(written).is_checklist()) }
 
 // A line's text, with each run of whitespace made one space, and what it was read as.
 data Row { text: Text, kind: Kind }
@@ -81,23 +82,6 @@ fn is_attribution(text: Str) -> Bool { text.starts_with("On ") or text.ends_with
 
 fn Row.is_checklist(self) -> Bool { @kind is :county(_) | :date(_) | :species(_) }
 
-// Outlook quotes a message with no ">", below a copy of its header. A forward looks the same.
-fn starts_copied_message(rows: [Row]) -> Bool {
-  header_lines = 12
-  rows[0].text.trim_prefix("*").starts_with("From:")
-    and rows.first_items(header_lines).any(row => row.text.trim_prefix("*").starts_with("Subject:"))
-}
-
-// Returns the rows that come before any copied message.
-fn own_rows(text: Str) -> List<Row> {
-  var rows = text.lines().map(written => Row(written))
-  for at in 0..rows.size {
-    if starts_copied_message(rows[at..]) { return copy rows[..at] }
-  }
-
-  rows
-}
-
 // Reads one text.
 type Reader {
   outing: Outing = Outing {},
@@ -110,7 +94,7 @@ type Reader {
 }
 
 fn Reader.read(edit self, text: Str) {
-  rows = own_rows(text)
+  rows = text.lines().map(written => Row(written))
   signature_at = rows.find_where(row => row.text == "--") else rows.size
   for paragraph in rows[..signature_at].split_where(row => row.kind is :blank) {
     is_list = paragraph.any(row => row.is_checklist())

@@ -1,3 +1,5 @@
+import ./copies
+
 // Each entry as "species|count|county|date", and then each problem as "reason: line".
 fn summary(texts: [Text]) -> List<Text> {
   submission = read(texts)
@@ -57,7 +59,7 @@ test "what a reply quotes isn't read" {
     "*From:* Ann\n*Sent:* Saturday\n*Subject:* List\n\nOwl, 1",
   )
 
-  expect summary(["Jay, 1\n\n{quoted}"]) == ["Jay, 1|?|?"]
+  expect summary(copies.trim_body(["Jay, 1\n\n{quoted}"], is_reply: false)) == ["Jay, 1|?|?"]
 }
 
 test "lines between quotations are read" {

@@ -1,0 +1,59 @@
+// Some mail programs copy an old message below a new one, with no ">" marks. This takes it off.
+import unicode
+
+// Returns each piece of a body without the copy, which runs on through any later pieces.
+pub fn trim_body(pieces: [Text], is_reply: Bool) -> List<Text> {
+  var left = count_own(pieces.flat_map(piece => piece.lines()), is_reply)
+  pieces.map(piece => {
+    lines = piece.lines()
+    own = lines.first_items(left)
+    left -= own.size
+    own.join("\n")
+  })
+}
+
+pub fn trim_attachment(text: Str) -> Text {
+  lines = text.lines()
+  lines[..count_own(lines, is_reply_body: false)].join("\n")
+}
+
+// Returns how many lines come before any copy.
+fn count_own(written: [Str], is_reply_body: Bool) -> Size {
+  lines = written.map(text => unicode.trim(text.trim_prefix("\u{feff}")))
+  var end = 0
+  while end < lines.size {
+    if is_divider(lines[end]) or (is_reply_body and starts_with_attribution(lines[end..])) { break }
+    end += 1
+  }
+
+  // A Subject line further down belongs to that copy, and can't make a header of a line above it.
+  above = lines.first_items(end + 1)
+  for at in 0..end {
+    if starts_with_header(above[at..]) { return at }
+  }
+
+  end
+}
+
+// "-----Original Message-----", which some phones run together with the header.
+fn is_divider(text: Str) -> Bool {
+  text.starts_with("--")
+    and unicode.words(text[text.skip(0, "-")..])
+      .join(" ")
+      .lower_ascii()
+      .starts_with("original message")
+}
+
+// "Ann wrote:" also introduces a marked quotation, and the sender may write below one of those.
+fn starts_with_attribution(lines: [Str]) -> Bool {
+  if not lines[0].ends_with("wrote:") or lines[0].starts_with(">") { return false }
+  next = lines[1..].first_where(text => not text.is_empty()) else return true
+  not next.starts_with(">")
+}
+
+// Outlook puts the old message below a copy of its header. A forward looks the same.
+fn starts_with_header(lines: [Str]) -> Bool {
+  header_lines = 12
+  lines[0].trim_prefix("*").starts_with("From:")
+    and lines.first_items(header_lines).any(text => text.trim_prefix("*").starts_with("Subject:"))
+}
