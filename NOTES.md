@@ -1,12 +1,7 @@
 # Notes
 
 ## Open questions about the spec
-- **What does a checklist look like?** The spec gives no format. It has `County:` and `Date:` headings, and then lines such as `Blue Jay, 3`, which may end with a date of their own. A line needs a count, or `X` for "not counted", since there's no other way to tell a bird from "Thanks".
-- **Does a correction replace the whole checklist?** No. It replaces only the species that it names, and a count of 0 retracts one.
-- **Is a reply to one's own correction a reply to the checklist?** Yes. A correction's lines become part of the checklist, so either message can be replied to.
-- **What of a reply that isn't to the sender's own checklist?** It retracts nothing. If it has its own county and date, it counts as a new checklist from its sender.
-- **What of a resend that has a new Message-ID?** It's a second checklist, as the spec only deduplicates by Message-ID. A mistake in both has to be corrected in both.
-- **Does the tool keep anything between runs?** No. The inbox is the record, and each run works the lists out from all of it.
+None.
 
 ## Rules that must always hold
 1. Sending a message again changes nothing: of the messages that share a Message-ID, only the first is read.
@@ -20,6 +15,8 @@
 
 ## Other rules
 **Reading mail**
+- Nothing is kept between runs. The inbox is the record, and each run works the lists out from all of it.
+- A resend with a new Message-ID is a second checklist. A mistake in both has to be corrected in both.
 - A message with no Message-ID counts each time it appears, and can't be corrected.
 - The first copy of a Message-ID is the one that comes first in the files, even if it's damaged.
 - A message has to name exactly one sender. Addresses are compared without regard to case.
@@ -29,6 +26,7 @@
 - A damaged message is read as far as possible, and reported.
 
 **Reading a checklist**
+- A checklist has `County:` and `Date:` headings, and then lines such as `Blue Jay, 3`, which may end with a date of their own. A line needs a count, or `X` for "not counted".
 - Dates are YYYY-MM-DD. A future date is accepted, and goes on that year's list.
 - A heading holds until the next of its kind, or the end of that body or attachment. Lines below a heading that can't be read aren't counted.
 - Quoted lines, struck-out HTML and a signature below `--` aren't read.
@@ -42,6 +40,9 @@
 - An attachment with no checklist above its copy is reported like any other that has none.
 
 **Corrections**
+- A correction replaces only the species that it names, and a count of 0 retracts one.
+- A correction's lines become part of the checklist, so a reply to one's own correction is a reply to the checklist.
+- A reply that isn't to the sender's own checklist retracts nothing. If it has its own county and date, it counts as a new checklist from its sender.
 - A corrected line keeps the county and date that it doesn't give. An added species takes the checklist's, if it has just one of each. Otherwise the line is refused.
 - If a checklist has a species on several dates or in several counties, a line replaces only the sightings that agree with the date and county it gives. If none does, it's added and reported.
 - A count of 0 retracts only sightings that agree with any date and county that it gives.
