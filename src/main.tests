@@ -323,56 +323,155 @@ table Day  | year: Int | text: Str {
 
 data Seen { place: Place, day: Day, bird: Bird }
 
-// `parent` and `resent` choose among the letters so far. A resend reuses that letter's Message-ID.
-// `copied` is sent as an unmarked copy of an old message, so the model takes no notice of it.
-data Letter {
-  who: Who,
-  parent: u8?,
-  resent: u8?,
-  lines: List<(Seen, Bool)>,
-  copied: List<(Seen, Bool)>,
+table Amount | text: Str {
+  zero       | "0"
+  two        | "2"
+  uncounted  | "X"
 }
 
-// `list` is the position of the letter that began the checklist.
-data Standing { list: Int, who: Who, seen: Seen }
+// One line of a letter.
+type Row = county(Place) | date(Day) | species(Bird, Amount, Day?)
 
-fn lines_text(lines: [(Seen, Bool)]) -> Text {
+// `any_rows` can be any of the others, but they're seldom drawn that way.
+type Body =
+  | any_rows(List<Row>)
+  | full_lines(List<(Seen, Amount)>)
+  | one_outing(Place, Day, Amount)
+  | one_line(Bird, Amount, Day?)
+  | only_headings(Place?, Day?)
+
+fn Body.rows(self) -> List<Row> {
+  var rows = List<Row>()
+  match self {
+    :any_rows(drawn) => rows.extend(drawn)
+    :full_lines(lines) => for (seen, amount) in lines {
+      rows.append([:county(seen.place), :species(seen.bird, amount, seen.day)])
+    }
+    :one_outing(place, day, owls) => {
+      rows.append([:county(place), :date(day), :species(:jay, :two, none)])
+      rows.push(:species(:owl, owls, none))
+    }
+    :one_line(bird, amount, day) => rows.push(:species(bird, amount, day))
+    :only_headings(place, day) => {
+      if place is some(given) { rows.push(:county(given)) }
+      if day is some(given) { rows.push(:date(given)) }
+    }
+  }
+
+  rows
+}
+
+fn Body.text(self) -> Text {
   var text = ""
-  for (seen, is_zero) in lines {
-    count = if is_zero { 0 } else { 2 }
-    text.add("County: {seen.place.name}\n{seen.bird.name}, {count}, {seen.day.text}\n")
+  for row in @rows() {
+    text.add(match row {
+      :county(place) => "County: {place.name}\n"
+      :date(day) => "Date: {day.text}\n"
+      :species(bird, amount, none) => "{bird.name}, {amount.text}\n"
+      :species(bird, amount, some(day)) => "{bird.name}, {amount.text}, {day.text}\n"
+    })
   }
 
   text
 }
 
+// `parent` and `resent` choose among the letters so far. A resend reuses that letter's Message-ID.
+// `copied` is sent as an unmarked copy of an old message, so the model takes no notice of it.
+data Letter { who: Who, parent: u8? = none, resent: u8? = none, body: Body, copied: Body? = none }
+
 fn letter_text(letter: Letter, id: Int, parent: Int?) -> Text {
-  var body = lines_text(letter.lines), headers = "Date: 1 Jun {2000 + id} 09:00 +0000\n"
+  var body = letter.body.text(), headers = "Date: 1 Jun {2000 + id} 09:00 +0000\n"
   if parent is some(other) { headers.add("In-Reply-To: <{other}>\n") }
-  if not letter.copied.is_empty() {
+  if letter.copied is some(copied) {
     start = if parent is none { "-- Original message" } else { ann_wrote }
-    body.add("{start}\n{lines_text(letter.copied)}")
+    body.add("{start}\n{copied.text()}")
   }
 
   email("{letter.who.name} <{letter.who.name}@x.org>", "{id}", body, headers)
 }
 
-fn model_apply(edit standing: List<Standing>, list: Int, letter: Letter) {
-  before = standing.filter(old_one => old_one.list == list).map(old_one => old_one.seen)
-  for (seen, is_zero) in letter.lines {
-    is_single = Set.of(before.filter(other => other.bird == seen.bird)).size == 1
-    standing.retain(other => {
-      is_moved = is_single and not is_zero and other.seen.bird == seen.bird
-      not (other.list == list and (other.seen == seen or is_moved))
-    })
-  }
+data Standing { seen: Seen, amount: Amount }
 
-  for (seen, is_zero) in letter.lines {
-    if not is_zero { standing.push(Standing { list, who: letter.who, seen }) }
+// The model's checklist. `places` and `days` are the latest headings of each kind.
+data Sheet { who: Who, lines: List<Standing> = [], places: List<Place> = [], days: List<Day> = [] }
+
+fn only<T: Equal + Copy>(items: [T]) -> T? {
+  if items.all(item => item == items[0]) { items.first() } else { none }
+}
+
+fn places_of(lines: [Standing]) -> List<Place> { lines.map(one => one.seen.place) }
+
+fn days_of(lines: [Standing]) -> List<Day> { lines.map(one => one.seen.day) }
+
+// Returns the lines that a species line takes off the sheet, and the one that it puts on.
+fn Sheet.effect_of(
+  self,
+  bird: Bird,
+  amount: Amount,
+  place: Place?,
+  day: Day?,
+) -> (List<Standing>, Standing?) {
+  named = @lines.filter(one => one.seen.bird == bird)
+  agreeing = named.filter(one => {
+    (place is none or place == one.seen.place) and (day is none or day == one.seen.day)
+  })
+
+  if amount is :zero { return (agreeing, none) }
+  meant = if only(named.map(one => one.seen)) is none { agreeing } else { named }
+  places = if meant.is_empty() { places_of(@lines) + @places } else { places_of(meant) }
+  days = if meant.is_empty() { days_of(@lines) + @days } else { days_of(meant) }
+  (some(new_place), some(new_day)) =
+    (place else only(places), day else only(days)) else return ([], none)
+  (meant, Standing { seen: Seen { place: new_place, day: new_day, bird }, amount })
+}
+
+fn Sheet.move(edit self, places: [Place], days: [Day]) {
+  if places.size > 1 or (places.size == 1 and only(places_of(@lines)) is none) { return }
+  if days.size > 1 or (days.size == 1 and only(days_of(@lines)) is none) { return }
+  for edit one in @lines {
+    one.seen.place = places.first() else one.seen.place
+    one.seen.day = days.first() else one.seen.day
   }
 }
 
-fn model_output(standing: [Standing]) -> Text {
+fn Sheet.apply(edit self, rows: [Row]) {
+  var places = List<Place>(), days = List<Day>(), effects = List<(List<Standing>, Standing?)>()
+  for row in rows {
+    match row {
+      :county(place) => places.push(place)
+      :date(day) => days.push(day)
+      :species(bird, amount, day) => {
+        effects.push(@effect_of(bird, amount, places.last(), day else days.last()))
+      }
+    }
+  }
+
+  if effects.is_empty() { @move(places, days) }
+  @lines.retain(one => not effects.any(effect => effect.0.has(one)))
+  @lines.append(effects.filter_map(effect => effect.1))
+  if not places.is_empty() { @places = places }
+  if not days.is_empty() { @days = days }
+}
+
+fn model_checklists(sheets: [Sheet]) -> Text {
+  var texts = List<Text>()
+  for sheet in sheets.filter(sheet => not sheet.lines.is_empty()) {
+    var text = "Observer: {sheet.who.name}@x.org\n"
+    for at, one in sheet.lines {
+      if at == 0 or sheet.lines[at - 1].seen.place != one.seen.place {
+        text.add("County: {one.seen.place.name}\n")
+      }
+
+      text.add("{one.seen.bird.name}, {one.amount.text}, {one.seen.day.text}\n")
+    }
+
+    texts.push(text)
+  }
+
+  texts.join("\n")
+}
+
+fn model_year_lists(sheets: [Sheet]) -> Text {
   var tables = List<Text>()
   for place in Place.all {
     for year in [2026, 2027] {
@@ -380,7 +479,10 @@ fn model_output(standing: [Standing]) -> Text {
       for day in Day.all.filter(day => day.year == year) {
         for bird in Bird.all {
           seen = Seen { place, day, bird }
-          credit = Who.all.filter(who => standing.any(one => one.who == who and one.seen == seen))
+          credit = Who.all.filter(who => {
+            sheets.any(sheet => sheet.who == who and sheet.lines.any(one => one.seen == seen))
+          })
+
           if credit.is_empty() or listed.has(bird) { continue }
           listed.push(bird)
           rows.add("{day.text}  {bird.name}  {credit.map(who => who.name).join("; ")}\n")
@@ -396,26 +498,54 @@ fn model_output(standing: [Standing]) -> Text {
   tables.join("\n")
 }
 
-test "matches a simple model" (letters: List<Letter>, is_newest_first: Bool) with scenarios {
+// Returns the messages that the letters are sent as, and the checklists that should come of them.
+fn modeled(letters: [Letter], is_newest_first: Bool) -> (List<Text>, List<Sheet>) {
   var originals = List<Text>(), resends = List<Text>()
-  var sent = List<(Who, Int)>(), standing = List<Standing>()
+  var sheets = List<Sheet>(), sheet_of = List<Size>()
   for letter in letters {
-    parent = if sent.is_empty() { none } else { letter.parent.map(n => Int(n) % sent.size) }
-    if letter.resent is some(n) and n % 3 == 0 and not sent.is_empty() {
-      resends.push(letter_text(letter, Int(n) / 3 % sent.size, parent))
+    sent = originals.size
+    parent = if sent == 0 { none } else { letter.parent.map(n => Int(n) % sent) }
+    if letter.resent is some(n) and n % 3 == 0 and sent > 0 {
+      resends.push(letter_text(letter, Int(n) / 3 % sent, parent))
       continue
     }
 
-    list = if parent is some(at) and sent[at].0 == letter.who { sent[at].1 } else { sent.size }
-    originals.push(letter_text(letter, sent.size, parent))
-    sent.push((letter.who, list))
-    model_apply(edit standing, list, letter)
+    if parent is some(at) and sheets[sheet_of[at]].who == letter.who {
+      sheet_of.push(sheet_of[at])
+    } else {
+      sheet_of.push(sheets.size)
+      sheets.push(Sheet { who: letter.who })
+    }
+
+    sheets[sheet_of[sent]].apply(letter.body.rows())
+    originals.push(letter_text(letter, sent, parent))
   }
 
   if is_newest_first { originals.reverse() }
+  (originals + resends, sheets)
+}
+
+fn expect_as_modeled(letters: [Letter], is_newest_first: Bool) {
+  (messages, sheets) = modeled(letters, is_newest_first)
   with_tool(() => {
-    expect merged(originals + resends).stdout == model_output(standing)
+    expect merged(messages).stdout == model_year_lists(sheets)
+    expect merged(messages, "--checklists").stdout == model_checklists(sheets)
   })
+}
+
+test "matches a simple model" (letters: List<Letter>, is_newest_first: Bool) with scenarios {
+  expect_as_modeled(letters, is_newest_first)
+}
+
+// Among many letters from anyone, few checklists get more than one correction.
+test "one checklist and its corrections match the model" (
+  first: Body,
+  corrections: List<(u8, Body)>,
+  is_newest_first: Bool,
+) with scenarios {
+  var letters: List<Letter> = [Letter { who: :ann, body: first }]
+  for (parent, body) in corrections { letters.push(Letter { who: :ann, parent, body }) }
+  expect_as_modeled(letters, is_newest_first)
 }
 
 const varied: Str = """
