@@ -1,4 +1,6 @@
 // One observer's checklist, with the sightings on it that still stand.
+part checklist_rules
+
 import time
 import ./line { Count, Line }
 import ./names { Name }
@@ -27,6 +29,13 @@ pub fn Checklist.new(take observer: Observer) -> Checklist {
 pub fn Checklist.apply(edit self, sent: Submission) -> List<Problem> {
   claim @observer == old @observer
 
+  // A species line takes off the sightings that it's about, and no others. One with a count puts
+  // its own on, or else is reported. Nothing else is put on.
+  spec before = old @sightings
+  spec inherited = shared_by(before, old @headings)
+  claim sent.entries.is_empty() or are_lines_applied(@sightings, sent.entries, before, inherited)
+  claim if is_any_refused(sent.entries, before, inherited) { has_refusal(result) }
+
   // A correction with species lines leaves alone the species that it doesn't name.
   claim sent.entries.is_empty() or every sighting in old @sightings {
     @sightings.has(sighting) or is_named(sent.entries, sighting)
@@ -52,32 +61,6 @@ pub fn Checklist.apply(edit self, sent: Submission) -> List<Problem> {
   found
 }
 
-spec fn is_named(entries: [Entry], sighting: Sighting) -> Bool {
-  any entry in entries { entry.species.key == sighting.species.key }
-}
-
-spec fn is_withdrawn(entries: [Entry], sighting: Sighting) -> Bool {
-  any entry in entries {
-    entry.species.key == sighting.species.key and is_bare_zero(entry)
-  }
-}
-
-spec fn is_bare_zero(entry: Entry) -> Bool {
-  entry.line.count is :counted(0) and entry.outing.county is none and entry.outing.date is none
-}
-
-spec fn is_listed(entries: [Entry], sighting: Sighting) -> Bool {
-  sighting.count is not :counted(0) and any entry in entries {
-    entry.species == sighting.species and entry.line.count == sighting.count
-  }
-}
-
-spec fn has_same_birds(a: [Sighting], b: [Sighting]) -> Bool {
-  a.size == b.size and every at in 0..a.size {
-    a[at].species == b[at].species and a[at].count == b[at].count
-  }
-}
-
 // Gives every sighting the corrected county or date, if it's clear which one was wrong.
 fn move_all(edit sightings: List<Sighting>, headings: Headings) -> List<Problem> {
   claim has_same_birds(sightings, old sightings)
@@ -99,6 +82,8 @@ fn move_all(edit sightings: List<Sighting>, headings: Headings) -> List<Problem>
 
 // Each line is compared with the checklist as it was, so one line can't replace another.
 fn replace_lines(edit sightings: List<Sighting>, entries: [Entry], usual: Outing) -> List<Problem> {
+  claim are_lines_applied(sightings, entries, old sightings, usual)
+  claim if is_any_refused(entries, old sightings, usual) { has_refusal(result) }
   claim every sighting in old sightings { sightings.has(sighting) or is_named(entries, sighting) }
   claim every sighting in sightings {
     not is_withdrawn(entries, sighting) or is_listed(entries, sighting)
@@ -115,7 +100,18 @@ fn replace_lines(edit sightings: List<Sighting>, entries: [Entry], usual: Outing
       not is_withdrawn(entries[..at], sighting) or retracted.has(sighting)
     }
 
+    invariant every sighting: Sighting {
+      retracted.has(sighting) == is_taken_off(sighting, entries[..at], sightings, usual)
+    }
+
+    invariant every sighting: Sighting {
+      added.has(sighting) == is_put_on(sighting, entries[..at], sightings, usual)
+    }
+
+    invariant if is_any_refused(entries[..at], sightings, usual) { has_refusal(found) }
+
     listed: [Sighting] = by_species.get(entry.species.key) else []
+    prove identical(listed, listed_for(entry, sightings))
     prove every sighting in listed { sighting.species.key == entry.species.key }
     prove every sighting in sightings {
       sighting.species.key != entry.species.key or listed.has(sighting)
@@ -137,6 +133,12 @@ data Change { retracted: List<Sighting> = [], added: Sighting? = none, remark: R
 
 // `listed` is the checklist's sightings of the line's species.
 fn change_for(entry: Entry, listed: [Sighting], usual: Outing) -> Change {
+  claim result.added == sighting_for(entry, listed, usual)
+  claim every sighting: Sighting {
+    result.retracted.has(sighting) == takes_off(entry, sighting, listed, usual)
+  }
+
+  claim if is_refused(entry, listed, usual) { result.remark is some(:needs_county | :needs_date) }
   claim every sighting in result.retracted { listed.has(sighting) }
   claim if is_bare_zero(entry) {
     every sighting in listed { result.retracted.has(sighting) }
@@ -149,6 +151,7 @@ fn change_for(entry: Entry, listed: [Sighting], usual: Outing) -> Change {
   }
 
   matching = listed.filter(sighting => is_from(sighting, entry.outing))
+  prove identical(matching, listed.filter(sighting => agrees(entry, sighting)))
   if entry.line.count is :counted(0) {
     return Change {
       remark: if matching.is_empty() { :nothing_to_retract } else { none },
@@ -160,6 +163,7 @@ fn change_for(entry: Entry, listed: [Sighting], usual: Outing) -> Change {
   is_single =
     listed.all(other => other.date == listed[0].date and other.county.key == listed[0].county.key)
   replaced = if is_single { copy listed } else { matching }
+  prove identical(replaced, corrected_by(entry, listed))
   before = if replaced.is_empty() { usual } else { outing_of(replaced, Headings {}) }
   county = entry.outing.county else before.county else return Change { remark: :needs_county }
   date = entry.outing.date else before.date else return Change { remark: :needs_date }
@@ -177,6 +181,8 @@ fn is_from(sighting: Sighting, outing: Outing) -> Bool {
 
 // The county and the date that all of these agree on, if they do.
 fn outing_of(sightings: [Sighting], headings: Headings) -> Outing {
+  claim result == shared_by(sightings, headings)
+
   counties = sightings.map(sighting => sighting.county) + headings.counties
   dates = sightings.map(sighting => sighting.date) + headings.dates
   Outing {
