@@ -36,6 +36,58 @@ pub fn Checklist.apply(edit self, sent: Submission) -> List<Problem> {
   claim sent.entries.is_empty() or are_lines_applied(@sightings, sent.entries, before, inherited)
   claim if is_any_refused(sent.entries, before, inherited) { has_refusal(result) }
 
+  // With no species line, it moves every sighting if that's clearly meant, and otherwise none.
+  claim if sent.entries.is_empty() {
+    if is_a_move(sent) and can_move(before, sent.headings) {
+      is_moved(@sightings, before, sent.headings)
+    } else {
+      @sightings == before
+    }
+  }
+
+  // The latest headings of each kind are kept.
+  claim @headings.counties
+    == if sent.headings.counties.is_empty() {
+      old @headings.counties
+    } else {
+      sent.headings.counties
+    }
+
+  claim @headings.dates
+    == if sent.headings.dates.is_empty() { old @headings.dates } else { sent.headings.dates }
+
+  // The claims from here on are about what mustn't go wrong, whatever the rules above say.
+
+  // No sighting is made up: each was there before, or is what one of the lines says.
+  claim sent.entries.is_empty()
+    or every sighting in @sightings { before.has(sighting) or is_written(sent.entries, sighting) }
+
+  // Nor is a date or a county, even for later lines to inherit.
+  claim every date: time.Date {
+    if @has_date(date) { (old self).has_date(date) or gives_date(sent, date) }
+  }
+
+  claim every county: Name {
+    if @has_county(county) { (old self).has_county(county) or gives_county(sent, county) }
+  }
+
+  // A line with a count, a county and a date is always counted.
+  claim every entry in sent.entries {
+    if in_full(entry) is some(sighting) { @sightings.has(sighting) }
+  }
+
+  // A zero retracts the sightings that agree with it, though another line may list one again.
+  claim every sighting in @sightings {
+    not is_zeroed(sent.entries, sighting) or is_written(sent.entries, sighting)
+  }
+
+  // Any other sighting only goes if a line of the same species takes its place.
+  claim sent.entries.is_empty() or every sighting in before {
+    @sightings.has(sighting) or is_zeroed(sent.entries, sighting) or any other in @sightings {
+      other.species.key == sighting.species.key and is_written(sent.entries, other)
+    }
+  }
+
   // A correction with species lines leaves alone the species that it doesn't name.
   claim sent.entries.is_empty() or every sighting in old @sightings {
     @sightings.has(sighting) or is_named(sent.entries, sighting)
@@ -53,7 +105,9 @@ pub fn Checklist.apply(edit self, sent: Submission) -> List<Problem> {
     move_all(edit @sightings, sent.headings)
   } else {
     usual = outing_of(@sightings, @headings)
-    sent.problems + replace_lines(edit @sightings, sent.entries, usual)
+    remarks = replace_lines(edit @sightings, sent.entries, usual)
+    proof lines_do_no_harm(@sightings, sent.entries, before, inherited)
+    sent.problems + remarks
   }
 
   if not sent.headings.counties.is_empty() { @headings.counties = sent.headings.counties }
@@ -64,6 +118,11 @@ pub fn Checklist.apply(edit self, sent: Submission) -> List<Problem> {
 // Gives every sighting the corrected county or date, if it's clear which one was wrong.
 fn move_all(edit sightings: List<Sighting>, headings: Headings) -> List<Problem> {
   claim has_same_birds(sightings, old sightings)
+  claim if can_move(old sightings, headings) {
+    is_moved(sightings, old sightings, headings)
+  } else {
+    sightings == old sightings
+  }
 
   county = headings.counties.first()
   date = headings.dates.first()

@@ -94,6 +94,65 @@ spec fn shared_by(sightings: [Sighting], headings: Headings) -> Outing {
   }
 }
 
+// At most one heading of each kind, and no line that's reported.
+spec fn is_a_move(sent: Submission) -> Bool {
+  sent.headings.counties.size <= 1
+    and sent.headings.dates.size <= 1
+    and every problem in sent.problems { problem.reason is :unused_heading }
+}
+
+spec fn can_move(before: [Sighting], to: Headings) -> Bool {
+  shared = shared_by(before, Headings {})
+  (to.counties.is_empty() or shared.county is not none)
+    and (to.dates.is_empty() or shared.date is not none)
+}
+
+spec fn is_moved(after: [Sighting], before: [Sighting], to: Headings) -> Bool {
+  has_same_birds(after, before) and every at in 0..after.size {
+    after[at].county == (to.counties.first() else before[at].county)
+      and after[at].date == (to.dates.first() else before[at].date)
+  }
+}
+
+pub spec fn is_written(entries: [Entry], sighting: Sighting) -> Bool {
+  any entry in entries {
+    entry.species == sighting.species
+      and entry.line.count == sighting.count
+      and not is_zero(entry)
+      and agrees(entry, sighting)
+  }
+}
+
+pub spec fn is_zeroed(entries: [Entry], sighting: Sighting) -> Bool {
+  any entry in entries {
+    is_zero(entry) and entry.species.key == sighting.species.key and agrees(entry, sighting)
+  }
+}
+
+// The sighting of a line that leaves nothing to be inherited.
+pub spec fn in_full(entry: Entry) -> Sighting? {
+  if is_zero(entry) { return none }
+  county = entry.outing.county else return none
+  date = entry.outing.date else return none
+  Sighting { species: entry.species, count: entry.line.count, county, date }
+}
+
+pub spec fn Checklist.has_date(self, date: time.Date) -> Bool {
+  @headings.dates.has(date) or any sighting in @sightings { sighting.date == date }
+}
+
+pub spec fn Checklist.has_county(self, county: Name) -> Bool {
+  @headings.counties.has(county) or any sighting in @sightings { sighting.county == county }
+}
+
+pub spec fn gives_date(sent: Submission, date: time.Date) -> Bool {
+  sent.headings.dates.has(date) or any entry in sent.entries { entry.outing.date == date }
+}
+
+pub spec fn gives_county(sent: Submission, county: Name) -> Bool {
+  sent.headings.counties.has(county) or any entry in sent.entries { entry.outing.county == county }
+}
+
 spec fn is_named(entries: [Entry], sighting: Sighting) -> Bool {
   any entry in entries { entry.species.key == sighting.species.key }
 }
@@ -117,5 +176,47 @@ spec fn is_listed(entries: [Entry], sighting: Sighting) -> Bool {
 spec fn has_same_birds(a: [Sighting], b: [Sighting]) -> Bool {
   a.size == b.size and every at in 0..a.size {
     a[at].species == b[at].species and a[at].count == b[at].count
+  }
+}
+
+proof fn lines_do_no_harm(after: [Sighting], entries: [Entry], before: [Sighting], usual: Outing) {
+  require are_lines_applied(after, entries, before, usual)
+  claim every sighting in after {
+    (before.has(sighting) and not is_zeroed(entries, sighting)) or is_written(entries, sighting)
+  }
+
+  claim every sighting in after {
+    usual.date == sighting.date
+      or before.any(other => other.date == sighting.date)
+      or entries.any(entry => entry.outing.date == sighting.date)
+  }
+
+  claim every sighting in after {
+    usual.county == sighting.county
+      or before.any(other => other.county == sighting.county)
+      or entries.any(entry => entry.outing.county == sighting.county)
+  }
+
+  claim every sighting in before {
+    after.has(sighting) or is_zeroed(entries, sighting) or any other in after {
+      other.species.key == sighting.species.key and is_written(entries, other)
+    }
+  }
+
+  prove every entry in entries {
+    if sighting_for(entry, listed_for(entry, before), usual) is some(sighting) {
+      after.has(sighting) and is_written(entries, sighting)
+    }
+  }
+
+  prove every entry in entries {
+    if sighting_for(entry, listed_for(entry, before), usual) is some(sighting) {
+      (entry.outing.date == sighting.date
+          or usual.date == sighting.date
+          or before.any(other => other.date == sighting.date))
+        and (entry.outing.county == sighting.county
+          or usual.county == sighting.county
+          or before.any(other => other.county == sighting.county))
+    }
   }
 }
