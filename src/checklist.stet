@@ -115,6 +115,13 @@ pub fn Checklist.apply(edit self, sent: Submission) -> List<Problem> {
   found
 }
 
+// What `apply` makes of the checklist, and what it reports. Claims can't call `apply` itself.
+pub fn Checklist.applied(self, sent: Submission) -> (Checklist, List<Problem>) {
+  var list = copy self
+  found = list.apply(sent)
+  (list, found)
+}
+
 // Gives every sighting the corrected county or date, if it's clear which one was wrong.
 fn move_all(edit sightings: List<Sighting>, headings: Headings) -> List<Problem> {
   claim has_same_birds(sightings, old sightings)

@@ -32,6 +32,25 @@ pub fn Ledger.receive(edit self, message: Message) -> List<Problem> {
           or (message.reply_to is some(parent) and (old @positions).get(parent) == at)))
   }
 
+  // A reply to the sender's own checklist takes effect on it, and any other message from a sender
+  // begins a new one. Either way, its Message-ID leads there, and its problems are passed on.
+  spec size = old @checklists.size
+  spec own = own_checklist(old self, message)
+  claim if message.sender is some(observer) {
+    target = own else size
+    before = if own is none { Checklist(observer) } else { (old @checklists)[target] }
+    (after, problems) = before.applied(message.content)
+    @checklists.size == max(size, target + 1)
+      and @checklists[target] == after
+      and (if message.id is some(id) { @positions.get(id) == target } else { true })
+      and every problem in problems { result.has(problem) }
+  } else {
+    identical(self, old self) and not result.is_empty()
+  }
+
+  // No other Message-ID is forgotten or led elsewhere.
+  claim every id, at in old @positions { message.id == id or @positions.get(id) == at }
+
   sender = message.sender else return [Problem { reason: :no_sender }]
   corrected = @corrected_by(message, sender)
   at = corrected else @checklists.size
@@ -50,4 +69,10 @@ pub fn Ledger.receive(edit self, message: Message) -> List<Problem> {
 fn Ledger.corrected_by(self, message: Message, sender: Observer) -> Size? {
   at = try @positions.get(try message.reply_to)
   if @checklists[at].observer.address == sender.address { at } else { none }
+}
+
+spec fn own_checklist(book: Ledger, message: Message) -> Size? {
+  parent = message.reply_to else return none
+  at = book.positions.get(parent) else return none
+  if message.sender?.address == book.checklists[at].observer.address { at } else { none }
 }
