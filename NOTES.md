@@ -22,6 +22,7 @@ None.
 - A message has to name exactly one sender. Addresses are compared without regard to case.
 - A reply's parent is its In-Reply-To, or if it has none, the last of its References.
 - Messages take effect in the order of their Date headers, with undated ones last, and a reply always after its parent.
+- Replies that go round in a circle, as a message that refers to itself does, come after all other mail. The circle's earliest message can't wait for its parent, but every other reply still does.
 - Plain text is preferred to HTML. An attachment is read if it's plain text or CSV, by its type or its name. Any other is reported, apart from pictures, sound, video and digital signatures. A forwarded message isn't read.
 - A damaged message is read as far as possible, and reported.
 

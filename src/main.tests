@@ -182,6 +182,17 @@ test "the latest correction wins, even in an inbox that's newest first" with sce
   })
 }
 
+test "a retraction holds if the checklist refers to itself" with scenarios {
+  with_tool(() => {
+    result = merged([
+      reply(ann, "b", "a", "Jay, 0"),
+      email(ann, "a", "{kent}Jay, 1\nOwl, 1", "References: <a>\n"),
+    ])
+
+    expect result.stdout == "Kent 2027: 1 species\n2027-05-01  Owl  Ann Lee\n"
+  })
+}
+
 test "--checklists writes back the lines that stand" with scenarios {
   with_tool(() => {
     messages = [

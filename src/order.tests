@@ -37,6 +37,17 @@ test "circles of replies, and replies to missing mail, aren't lost" {
     == [3, 0, 1, 2]
 }
 
+test "a circle starts at its earliest message, and the replies to it wait" {
+  expect order_of([Stub { parent: 1, second: 0 }, Stub { parent: 1, second: 1 }]) == [1, 0]
+  stubs = [
+    Stub { parent: 1, second: 0 },
+    Stub { parent: 2, second: 2 },
+    Stub { parent: 3, second: 3 },
+    Stub { parent: 1, second: 1 },
+  ]
+  expect order_of(stubs) == [3, 2, 1, 0]
+}
+
 test "each message takes effect once" (stubs: List<Stub>) {
   expect order_of(stubs).sorted() == List.filled_by(stubs.size, at => Size(at))
 }
