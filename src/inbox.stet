@@ -4,6 +4,13 @@ import ./mail { Message }
 pub type Inbox { pub readonly messages: List<Message>, ids: Set<Text> }
   // `ids` is only an index of the messages.
   claim every id: Text { @ids.has(id) == @messages.any(message => message.id == id) }
+  claim has_no_resends(@messages)
+
+pub spec fn has_no_resends(messages: [Message]) -> Bool {
+  every at, message in messages {
+    message.id is none or every other in 0..at { messages[other].id != message.id }
+  }
+}
 
 pub fn Inbox.new() -> Inbox { Inbox { messages: [], ids: Set() } }
 

@@ -1,5 +1,8 @@
 // The order in which messages take effect. An export needn't be sorted, and a checklist that was
 // lost may be resent after its own correction.
+part order_rules
+
+import ./inbox
 import ./mail { Message }
 
 // Sorts by time, with undated messages last and ties in the inbox's order.
@@ -15,9 +18,40 @@ fn turn_of(messages: [Message], at: Size) -> Turn {
 // Returns each position in `messages` once. They go by the time they were sent, except that a reply
 // waits for the message that it answers.
 pub fn of(messages: [Message]) -> List<Size> {
+  proved require inbox.has_no_resends(messages)
+
+  // Each message comes once.
+  claim every at in result { at < messages.size }
+  claim every at in 0..messages.size { result.has(at) }
+  claim result.all_distinct(at => at)
+
+  // A reply comes after its parent, unless it's part of a circle of replies.
+  claim follows_parents(messages, result)
+
+  // A message only comes after one that was sent later if it was still waiting for its parent.
+  claim goes_by_time(messages, result)
+
   parents = parents_of(messages)
   var ready = Heap<Turn>(), replies = List.filled(messages.size, List<Size>())
   for at, parent in parents {
+    invariant replies.size == messages.size
+    invariant is_heap(ready.items(), (a, b) => a < b)
+    invariant every other in 0..messages.size {
+      every reply in replies[other] { reply < at and parents[reply] == other }
+    }
+
+    invariant every reply in 0..at {
+      if parents[reply] is some(other) {
+        replies[other].has(reply)
+      } else {
+        ready.items().has(turn_of(messages, reply))
+      }
+    }
+
+    invariant every turn in ready.items() {
+      turn.at < at and turn == turn_of(messages, turn.at) and parents[turn.at] is none
+    }
+
     if parent is some(other) {
       replies[other].push(at)
     } else {
@@ -28,6 +62,23 @@ pub fn of(messages: [Message]) -> List<Size> {
   var unchecked = List.filled_by(messages.size, at => turn_of(messages, at)).sorted().reversed()
   var order = List<Size>(), is_placed = List.filled(messages.size, false)
   loop {
+    invariant is_placed.size == messages.size
+    invariant every at in order { at < messages.size }
+    invariant every at in 0..messages.size { is_placed[at] == order.has(at) }
+    invariant order.all_distinct(at => at)
+    invariant every turn in unchecked { turn.at < messages.size }
+    invariant every at in 0..messages.size { is_placed[at] or unchecked.has(turn_of(messages, at)) }
+    invariant are_all_free(ready, messages, parents, is_placed)
+
+    invariant every at in 0..messages.size {
+      is_placed[at]
+        or not is_free(parents, is_placed, at)
+        or ready.items().has(turn_of(messages, at))
+    }
+
+    invariant follows_parents(messages, order)
+    invariant goes_by_time(messages, order)
+
     at = if ready.pop((a, b) => a < b) is some(turn) {
       turn.at
     } else {
@@ -43,9 +94,28 @@ pub fn of(messages: [Message]) -> List<Size> {
     }
 
     if is_placed[at] { continue }
+    prove is_free(parents, is_placed, at) or is_in_circle(messages, at)
+    prove every other in 0..messages.size {
+      other == at
+        or is_placed[other]
+        or not is_free(parents, is_placed, other)
+        or is_earlier(messages, at, other)
+    }
+
     is_placed[at] = true
     order.push(at)
-    for reply in replies[at] { ready.push(turn_of(messages, reply), (a, b) => a < b) }
+    for done, reply in replies[at] {
+      invariant are_all_free(ready, messages, parents, is_placed)
+
+      invariant every other in 0..messages.size {
+        is_placed[other]
+          or not is_free(parents, is_placed, other)
+          or ready.items().has(turn_of(messages, other))
+          or replies[at][done..].has(other)
+      }
+
+      ready.push(turn_of(messages, reply), (a, b) => a < b)
+    }
   }
 
   order
@@ -53,8 +123,16 @@ pub fn of(messages: [Message]) -> List<Size> {
 
 // The position of the message that each one answers, if that's in the inbox.
 fn parents_of(messages: [Message]) -> List<Size?> {
+  proved require inbox.has_no_resends(messages)
+  claim are_parents(messages, result)
+
   var positions = Map<Text, Size>()
   for at, message in messages {
+    invariant every id, other in positions { other < at and messages[other].id == id }
+    invariant every other in 0..at {
+      if messages[other].id is some(id) { positions.get(id) == other }
+    }
+
     if message.id is some(id) { positions[id] = at }
   }
 
@@ -63,8 +141,20 @@ fn parents_of(messages: [Message]) -> List<Size?> {
 
 // Follows replies up from `start` until one comes round again. The circle begins and ends with it.
 fn circle_above(parents: [Size?], start: Size) -> List<Size> {
+  claim result.size >= 2 and result[0] == result[result.size - 1]
+  claim every step in 1..result.size {
+    parents.get(result[step - 1]) is some(parent) and parent == result[step]
+  }
+
   var path = List<Size>(), steps_to = Map<Size, Size>(), at = start
   while not steps_to.has(at) {
+    invariant every other, step in steps_to { step < path.size and path[step] == other }
+    invariant every step in 1..path.size {
+      parents.get(path[step - 1]) is some(parent) and parent == path[step]
+    }
+
+    invariant path.is_empty() or (parents.get(path[path.size - 1]) is some(parent) and parent == at)
+
     steps_to[at] = path.size
     path.push(at)
     at = parents[at] else panic("a message that's still waiting has a parent")

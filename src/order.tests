@@ -51,3 +51,26 @@ test "a circle starts at its earliest message, and the replies to it wait" {
 test "each message takes effect once" (stubs: List<Stub>) {
   expect order_of(stubs).sorted() == List.filled_by(stubs.size, at => Size(at))
 }
+
+// The message and its ancestors, nearest first. A circle is gone round at least once.
+fn ancestry(stubs: [Stub], at: Int) -> List<Int> {
+  var line: List<Int> = [at]
+  while line.size <= stubs.size
+      and stubs[line[line.size - 1]].parent is some(parent)
+      and parent < stubs.size {
+    line.push(parent)
+  }
+
+  line
+}
+
+// The claims let any message in a circle go ahead of its parent.
+test "only the earliest message of a circle goes ahead of its parent" (stubs: List<Stub>) {
+  order = order_of(stubs)
+  for step, at in order {
+    line = ancestry(stubs, at)
+    is_ahead = line.size > 1 and order[step..].has(Size(line[1]))
+    earliest = line.min_by(other => (stubs[other].second else 99, other))
+    expect is_ahead == (line[1..].has(at) and earliest == at)
+  }
+}

@@ -1,0 +1,84 @@
+// What the claims about the order of messages say. Messages are named by their positions.
+part of order
+
+pub spec fn is_reply(messages: [Message], reply: Int, parent: Int) -> Bool {
+  0 <= reply < messages.size
+    and 0 <= parent < messages.size
+    and messages[reply].reply_to is not none
+    and messages[reply].reply_to == messages[parent].id
+}
+
+pub spec fn is_in_circle(messages: [Message], at: Size) -> Bool {
+  any circle: List<Size> { circle.has(at) and is_circle(messages, circle) }
+}
+
+// Each is a reply to the next, and the last is the first again.
+spec fn is_circle(messages: [Message], circle: [Size]) -> Bool {
+  circle.size >= 2
+    and circle[0] == circle[circle.size - 1]
+    and every step in 1..circle.size { is_reply(messages, circle[step - 1], circle[step]) }
+}
+
+spec fn is_waiting(messages: [Message], at: Int, done: [Size]) -> Bool {
+  any parent in 0..messages.size { is_reply(messages, at, parent) and not done.has(parent) }
+}
+
+pub spec fn follows_parents(messages: [Message], order: [Size]) -> Bool {
+  every step, at in order {
+    not is_waiting(messages, at, order[..step]) or is_in_circle(messages, at)
+  }
+}
+
+// At each step, every other message is done, is waiting for its parent, or was sent later.
+spec fn goes_by_time(messages: [Message], order: [Size]) -> Bool {
+  every step, at in order {
+    every other in 0..messages.size {
+      other == at
+        or order[..step].has(other)
+        or is_waiting(messages, other, order[..step])
+        or is_earlier(messages, at, other)
+    }
+  }
+}
+
+// Undated messages count as the latest, and the inbox's order settles a tie.
+spec fn is_earlier(messages: [Message], a: Int, b: Int) -> Bool {
+  0 <= a < messages.size
+    and 0 <= b < messages.size
+    and match (messages[a].sent_at, messages[b].sent_at) {
+      (some(first), some(second)) => first < second or (first == second and a < b)
+      (some(_), none) => true
+      (none, some(_)) => false
+      (none, none) => a < b
+    }
+}
+
+spec fn are_parents(messages: [Message], parents: [Size?]) -> Bool {
+  parents.size == messages.size and every at, parent in parents {
+    (if parent is some(other) { is_reply(messages, at, other) } else { true })
+      and every other in 0..messages.size { not is_reply(messages, at, other) or parent == other }
+  }
+}
+
+// Whether the message has no parent left to wait for.
+spec fn is_free(parents: [Size?], is_placed: [Bool], at: Int) -> Bool {
+  0 <= at < parents.size
+    and if parents[at] is some(parent) {
+      parent < is_placed.size and is_placed[parent]
+    } else {
+      true
+    }
+}
+
+spec fn are_all_free(
+  ready: Heap<Turn>,
+  messages: [Message],
+  parents: [Size?],
+  is_placed: [Bool],
+) -> Bool {
+  is_heap(ready.items(), (a, b) => a < b) and every turn in ready.items() {
+    turn.at < messages.size
+      and turn == turn_of(messages, turn.at)
+      and is_free(parents, is_placed, turn.at)
+  }
+}
