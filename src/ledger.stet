@@ -1,16 +1,35 @@
 // All the checklists in the inbox, and who may correct each.
-import ./checklist { Checklist, Observer }
+import ./checklist { Checklist, Observer, Sighting }
+import ./inbox
 import ./mail { Message }
 import ./problems { Problem }
 
-// `positions` gives the checklist that each Message-ID began or corrected.
-pub type Ledger { pub readonly checklists: List<Checklist>, positions: Map<Text, Size> }
+// `positions` gives the checklist that each Message-ID began or corrected. `history` is the
+// messages so far, and only claims can read it.
+pub type Ledger {
+  pub readonly checklists: List<Checklist>,
+  positions: Map<Text, Size>,
+  pub readonly history: ProofOnly<List<Message>>,
+}
   claim every _, at in @positions { at < @checklists.size }
 
-pub fn Ledger.new() -> Ledger { Ledger { checklists: [], positions: Map() } }
+  // No Message-ID takes effect twice, and each leads to a checklist of its sender's.
+  claim inbox.has_no_resends(@history)
+  claim every id, _ in @positions { @history.any(message => message.id == id) }
+  claim every message in @history { @remembers(message) }
+
+  // A reply to the sender's own checklist has taken effect, unless it came before its parent.
+  claim every step in 0..@history.size { @has_taken_effect(step) or is_early(@history, step) }
+
+pub fn Ledger.new() -> Ledger {
+  Ledger { checklists: [], positions: Map(), history: proof_only([]) }
+}
 
 // Takes a message as a correction or as a new checklist, and returns all that's wrong with it.
 pub fn Ledger.receive(edit self, message: Message) -> List<Problem> {
+  proved require message.id is none or every seen in @history { seen.id != message.id }
+  claim @history == old @history + [message]
+
   // A checklist only changes if the message replies to it, and comes from its sender.
   claim @checklists.size >= old @checklists.size
   claim every at, list in old @checklists {
@@ -45,19 +64,55 @@ pub fn Ledger.receive(edit self, message: Message) -> List<Problem> {
       and (if message.id is some(id) { @positions.get(id) == target } else { true })
       and every problem in problems { result.has(problem) }
   } else {
-    identical(self, old self) and not result.is_empty()
+    @checklists == old @checklists and @positions == old @positions and not result.is_empty()
   }
 
-  // No other Message-ID is forgotten or led elsewhere.
-  claim every id, at in old @positions { message.id == id or @positions.get(id) == at }
+  // No Message-ID is forgotten or led elsewhere.
+  claim every id, at in old @positions { @positions.get(id) == at }
 
-  sender = message.sender else return [Problem { reason: :no_sender }]
+  sender = message.sender else {
+    @history = proof_only(@history + [message])
+    return [Problem { reason: :no_sender }]
+  }
+
   corrected = @corrected_by(message, sender)
+  @history = proof_only(@history + [message])
   at = corrected else @checklists.size
   if corrected is none { @checklists.push(Checklist(sender)) }
   if message.id is some(id) { @positions[id] = at }
 
   var found = @checklists[at].apply(message.content)
+  spec start = old self
+  prove every earlier in start.history {
+    if own_checklist(start, earlier) is some(other) {
+      own_checklist(self, earlier) == other
+    } else {
+      own_checklist(self, earlier) is none
+        or (message.id is not none and earlier.reply_to == message.id)
+    }
+  }
+
+  prove if own is not none { own_checklist(self, message) == at }
+  prove every other, list in start.checklists {
+    every sighting in @checklists[other].sightings {
+      list.sightings.has(sighting)
+        or (own_checklist(self, message) == other and may_restore(message, sighting))
+    }
+  }
+
+  prove every step in 0..start.history.size {
+    if is_early(start.history, step) { is_early(@history, step) }
+  }
+
+  prove every step in 0..start.history.size {
+    if start.has_taken_effect(step) and own_checklist(start, start.history[step]) is not none {
+      @has_taken_effect(step)
+    }
+  }
+
+  prove every step in 0..start.history.size { @has_taken_effect(step) or is_early(@history, step) }
+  prove @has_taken_effect(start.history.size) or is_early(@history, start.history.size)
+
   if corrected is none and message.reply_to is some(id) and not message.content.entries.is_empty() {
     found.insert(0, Problem { reason: :not_a_correction, about: "In-Reply-To: <{id}>" })
   }
@@ -74,5 +129,49 @@ fn Ledger.corrected_by(self, message: Message, sender: Observer) -> Size? {
 spec fn own_checklist(book: Ledger, message: Message) -> Size? {
   parent = message.reply_to else return none
   at = book.positions.get(parent) else return none
-  if message.sender?.address == book.checklists[at].observer.address { at } else { none }
+  if at < book.checklists.size and message.sender?.address == book.checklists[at].observer.address {
+    at
+  } else {
+    none
+  }
+}
+
+spec fn Ledger.remembers(self, message: Message) -> Bool {
+  sender = message.sender else return true
+  id = message.id else return true
+  @positions.get(id) is some(at)
+    and at < @checklists.size
+    and @checklists[at].observer.address == sender.address
+}
+
+// Whether the message at this step came no later than its parent.
+spec fn is_early(history: [Message], step: Int) -> Bool {
+  0 <= step < history.size
+    and history[step].reply_to is not none
+    and any later in step..history.size { history[later].id == history[step].reply_to }
+}
+
+// If the message at this step replies to its sender's own checklist, it's part of that checklist.
+// What its zeros agree with is gone, unless it or a later correction lists that again or moves the
+// list.
+pub spec fn Ledger.has_taken_effect(self, step: Int) -> Bool {
+  message = @history.get(step) else return false
+  at = own_checklist(self, message) else return true
+  (if message.id is some(id) { @positions.get(id) == at } else { true })
+    and every sighting in @checklists[at].sightings {
+      not checklist.is_zeroed(message.content.entries, sighting)
+        or any later in step..@history.size {
+          own_checklist(self, @history[later]) == at and may_restore(@history[later], sighting)
+        }
+    }
+}
+
+spec fn may_restore(message: Message, sighting: Sighting) -> Bool {
+  checklist.is_written(message.content.entries, sighting) or may_move(message)
+}
+
+spec fn may_move(message: Message) -> Bool {
+  message.content.entries.is_empty()
+    and not (message.content.headings.counties.is_empty()
+      and message.content.headings.dates.is_empty())
 }

@@ -6,9 +6,8 @@ import io
 import system
 import extra/mbox
 import ./inbox { Inbox }
-import ./ledger { Ledger }
 import ./mail { Origin }
-import ./order
+import ./merge
 import ./report
 import ./year_lists
 
@@ -42,24 +41,13 @@ fn read_mbox(edit received: Inbox, file: cli.File?) {
   }
 }
 
-// Returns the corrected checklists, and a notice for each problem, in the inbox's order.
-fn merge(received: Inbox) -> (Ledger, List<Text>) {
-  var book = Ledger(), notices = List.filled(received.messages.size, List<Text>())
-  for at in order.of(received.messages) {
-    message = received.messages[at]
-    notices[at] = book.receive(message).map(problem => report.notice(message, problem))
-  }
-
-  (book, notices.flat_map(lines => lines))
-}
-
 // Returns whether all the mail could be used as it was written.
 fn run(options: Options) -> Bool {
   var received = Inbox()
   if options.files.is_empty() { read_mbox(edit received, none) }
   for file in options.files { read_mbox(edit received, file) }
 
-  (book, notices) = merge(received)
+  (book, notices) = merge.of(received)
   output = if options.checklists {
     report.checklists(book.checklists)
   } else {
