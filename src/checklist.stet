@@ -22,6 +22,9 @@ pub type Checklist {
 }
 
 pub fn Checklist.new(take observer: Observer) -> Checklist {
+  claim result.observer == observer and result.sightings.is_empty()
+  claim result.headings.counties.is_empty() and result.headings.dates.is_empty()
+
   Checklist { observer, sightings: [], headings: Headings {} }
 }
 

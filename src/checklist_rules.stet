@@ -167,7 +167,7 @@ spec fn is_bare_zero(entry: Entry) -> Bool {
   entry.line.count is :counted(0) and entry.outing.county is none and entry.outing.date is none
 }
 
-spec fn is_listed(entries: [Entry], sighting: Sighting) -> Bool {
+pub spec fn is_listed(entries: [Entry], sighting: Sighting) -> Bool {
   sighting.count is not :counted(0) and any entry in entries {
     entry.species == sighting.species and entry.line.count == sighting.count
   }

@@ -1,7 +1,11 @@
 // All the checklists in the inbox, and who may correct each.
+part ledger_rules
+
+import time
 import ./checklist { Checklist, Observer, Sighting }
 import ./inbox
 import ./mail { Message }
+import ./names { Name }
 import ./problems { Problem }
 
 // `positions` gives the checklist that each Message-ID began or corrected. `history` is the
@@ -20,6 +24,12 @@ pub type Ledger {
 
   // A reply to the sender's own checklist has taken effect, unless it came before its parent.
   claim every step in 0..@history.size { @has_taken_effect(step) or is_early(@history, step) }
+
+  // A line with a count, a county and a date stands until its sender corrects it.
+  claim every step in 0..@history.size { @is_still_counted(step) }
+
+  // Every species, count, date and county on a checklist is one that its observer sent.
+  claim every list in @checklists { is_backed(list, @history) }
 
 pub fn Ledger.new() -> Ledger {
   Ledger { checklists: [], positions: Map(), history: proof_only([]) }
@@ -113,6 +123,18 @@ pub fn Ledger.receive(edit self, message: Message) -> List<Problem> {
   prove every step in 0..start.history.size { @has_taken_effect(step) or is_early(@history, step) }
   prove @has_taken_effect(start.history.size) or is_early(@history, start.history.size)
 
+  prove every other, list in start.checklists {
+    every sighting in list.sightings {
+      @checklists[other].sightings.has(sighting)
+        or (own_checklist(self, message) == other and may_change(message, sighting))
+    }
+  }
+
+  prove every step in 0..start.history.size { @is_still_counted(step) }
+  prove @is_still_counted(start.history.size)
+  prove every list in start.checklists { is_backed(list, @history) }
+  prove is_backed(@checklists[at], @history)
+
   if corrected is none and message.reply_to is some(id) and not message.content.entries.is_empty() {
     found.insert(0, Problem { reason: :not_a_correction, about: "In-Reply-To: <{id}>" })
   }
@@ -124,54 +146,4 @@ pub fn Ledger.receive(edit self, message: Message) -> List<Problem> {
 fn Ledger.corrected_by(self, message: Message, sender: Observer) -> Size? {
   at = try @positions.get(try message.reply_to)
   if @checklists[at].observer.address == sender.address { at } else { none }
-}
-
-spec fn own_checklist(book: Ledger, message: Message) -> Size? {
-  parent = message.reply_to else return none
-  at = book.positions.get(parent) else return none
-  if at < book.checklists.size and message.sender?.address == book.checklists[at].observer.address {
-    at
-  } else {
-    none
-  }
-}
-
-spec fn Ledger.remembers(self, message: Message) -> Bool {
-  sender = message.sender else return true
-  id = message.id else return true
-  @positions.get(id) is some(at)
-    and at < @checklists.size
-    and @checklists[at].observer.address == sender.address
-}
-
-// Whether the message at this step came no later than its parent.
-spec fn is_early(history: [Message], step: Int) -> Bool {
-  0 <= step < history.size
-    and history[step].reply_to is not none
-    and any later in step..history.size { history[later].id == history[step].reply_to }
-}
-
-// If the message at this step replies to its sender's own checklist, it's part of that checklist.
-// What its zeros agree with is gone, unless it or a later correction lists that again or moves the
-// list.
-pub spec fn Ledger.has_taken_effect(self, step: Int) -> Bool {
-  message = @history.get(step) else return false
-  at = own_checklist(self, message) else return true
-  (if message.id is some(id) { @positions.get(id) == at } else { true })
-    and every sighting in @checklists[at].sightings {
-      not checklist.is_zeroed(message.content.entries, sighting)
-        or any later in step..@history.size {
-          own_checklist(self, @history[later]) == at and may_restore(@history[later], sighting)
-        }
-    }
-}
-
-spec fn may_restore(message: Message, sighting: Sighting) -> Bool {
-  checklist.is_written(message.content.entries, sighting) or may_move(message)
-}
-
-spec fn may_move(message: Message) -> Bool {
-  message.content.entries.is_empty()
-    and not (message.content.headings.counties.is_empty()
-      and message.content.headings.dates.is_empty())
 }

@@ -1,0 +1,94 @@
+// What the claims about the ledger say. A step is a position in its history.
+part of ledger
+
+// The sender's own checklist that the message replies to.
+spec fn own_checklist(book: Ledger, message: Message) -> Size? {
+  parent = message.reply_to else return none
+  at = book.positions.get(parent) else return none
+  if at < book.checklists.size and message.sender?.address == book.checklists[at].observer.address {
+    at
+  } else {
+    none
+  }
+}
+
+spec fn Ledger.remembers(self, message: Message) -> Bool {
+  sender = message.sender else return true
+  id = message.id else return true
+  @positions.get(id) is some(at)
+    and at < @checklists.size
+    and @checklists[at].observer.address == sender.address
+}
+
+// Whether the message at this step came no later than its parent.
+spec fn is_early(history: [Message], step: Int) -> Bool {
+  0 <= step < history.size
+    and history[step].reply_to is not none
+    and any later in step..history.size { history[later].id == history[step].reply_to }
+}
+
+// If the message at this step replies to its sender's own checklist, it's part of that checklist.
+// What its zeros agree with is gone, unless it or a later correction lists that again or moves the
+// list.
+pub spec fn Ledger.has_taken_effect(self, step: Int) -> Bool {
+  message = @history.get(step) else return false
+  at = own_checklist(self, message) else return true
+  (if message.id is some(id) { @positions.get(id) == at } else { true })
+    and every sighting in @checklists[at].sightings {
+      not checklist.is_zeroed(message.content.entries, sighting)
+        or any later in step..@history.size {
+          own_checklist(self, @history[later]) == at and may_restore(@history[later], sighting)
+        }
+    }
+}
+
+spec fn may_restore(message: Message, sighting: Sighting) -> Bool {
+  checklist.is_written(message.content.entries, sighting) or may_move(message)
+}
+
+spec fn may_move(message: Message) -> Bool {
+  message.content.entries.is_empty()
+    and not (message.content.headings.counties.is_empty()
+      and message.content.headings.dates.is_empty())
+}
+
+// Only a later correction of the same checklist can take off one of this message's full lines.
+spec fn Ledger.is_still_counted(self, step: Int) -> Bool {
+  message = @history.get(step) else return false
+  id = message.id else return true
+  at = @positions.get(id) else return true
+  at < @checklists.size and every entry in message.content.entries {
+    if checklist.in_full(entry) is some(sighting) {
+      @checklists[at].sightings.has(sighting) or any later in step + 1..@history.size {
+        own_checklist(self, @history[later]) == at and may_change(@history[later], sighting)
+      }
+    }
+  }
+}
+
+spec fn may_change(message: Message, sighting: Sighting) -> Bool {
+  may_move(message)
+    or any entry in message.content.entries { entry.species.key == sighting.species.key }
+}
+
+spec fn is_backed(list: Checklist, history: [Message]) -> Bool {
+  (every sighting in list.sightings {
+    any message in history {
+      is_by(message, list) and checklist.is_listed(message.content.entries, sighting)
+    }
+  })
+    and (every date: time.Date {
+      not list.has_date(date) or any message in history {
+        is_by(message, list) and checklist.gives_date(message.content, date)
+      }
+    })
+    and every county: Name {
+      not list.has_county(county) or any message in history {
+        is_by(message, list) and checklist.gives_county(message.content, county)
+      }
+    }
+}
+
+spec fn is_by(message: Message, list: Checklist) -> Bool {
+  message.sender?.address == list.observer.address
+}
