@@ -27,6 +27,13 @@ test "a copied header is left out, even if its subject ends with \"wrote:\"" {
   expect own("Jay, 1\nFrom: Ann\nDate: 2027-05-01\nSubject: What I wrote:\nOwl, 1") == "Jay, 1"
 }
 
+test "a From line starts a copy only if a Subject line is within the next 11" {
+  near = "Jay, 1\nFrom: Ann\n{"To: club\n".repeat(10)}Subject: List"
+  far = "Jay, 1\nFrom: Ann\n{"To: club\n".repeat(11)}Subject: List"
+  expect own(near) == "Jay, 1"
+  expect own(far) == far
+}
+
 test "a Subject line in a copy doesn't hide the lines above it" {
   expect own("From: my yard\nJay, 1\nAnn wrote:\nSubject: List") == "From: my yard\nJay, 1"
 }

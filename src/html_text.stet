@@ -57,6 +57,13 @@ test "lines end where a browser would end them" {
   expect of("<pre>Jay, 1\nOwl, 2</pre>") == "Jay, 1\nOwl, 2\n"
 }
 
+test "a title and each row of a table are lines of their own" {
+  expect of("<h2>County: Kent</h2><table><tr><td>Jay,</td><td>1</td></tr><tr><th>Owl, 2</table>")
+      .lines()
+      .map(row => row.words().list().join(" "))
+    == ["County: Kent", "Jay, 1", "Owl, 2"]
+}
+
 test "styles and struck-out text are left out, and a quotation leaves only its mark" {
   expect of("<style>p, b</style>Jay, <s>1</s>2") == "Jay, 2"
   source = "</blockquote>a<blockquote>b<blockquote>c</blockquote>d</blockquote>e"

@@ -107,6 +107,12 @@ test "a damaged attachment is read and reported" {
     == ["Owl, 1", "damaged: a.txt"]
 }
 
+test "an attachment in an unknown encoding is reported" {
+  file =
+    "Content-Disposition: attachment; filename=a.txt\nContent-Transfer-Encoding: x-zip\n\nOwl, 1"
+  expect summary(multipart("mixed", ["\nJay, 1", file])) == ["Jay, 1", "Owl, 1", "damaged: a.txt"]
+}
+
 test "HTML is read only if there's no plain version" {
   page: Text = "Content-Type: text/html\n\n<p>Owl,&nbsp;1</p><blockquote>Wren, 1</blockquote>"
   expect summary(page) == ["Owl, 1"]
@@ -222,6 +228,24 @@ test "an attachment reads the same with a copy at its end as without" (
   if not start.is_anywhere { return }
   expect content_of(thread, [body.part(), own.file(copy_of(start, copied)), other.file()])
     == content_of(thread, [body.part(), own.file(), other.file()])
+}
+
+// Here a From line of the sender's own could start the copy, as README.md says, so `own` ends with
+// enough blank lines to put it out of the Subject line's reach.
+test "a text reads the same with a copied header and message at its end as without" (
+  thread: Thread,
+  own: Piece,
+  is_bold: Bool,
+  copied: Piece,
+  rest: Piece,
+) {
+  gap = "\n".repeat(if own.phrases.has(:from) { 12 } else { 0 })
+  star = if is_bold { "*" } else { "" }
+  header = "{star}From:{star} Ann\nDate: 2027-04-30\nTo: club\n{star}Subject:{star} May Day\n"
+  below = "{gap}{header}\n{copied.text()}"
+  expect content_of(thread, [own.part(below), rest.part()]) == content_of(thread, [own.part()])
+  expect content_of(thread, [own.file(below), rest.file()])
+    == content_of(thread, [own.file(), rest.file()])
 }
 
 test "\"wrote:\" hides nothing above a quotation, in a file or outside a reply" (

@@ -1,6 +1,8 @@
 // These tests run the real main on a simulated machine.
 import tasks
+import time
 import server/scenarios { CommandResult, run_command, start_command, write_file }
+import ./line
 
 fn with_tool(scene: fn()) { scenarios.run(main, autostart: false, scene) }
 
@@ -97,6 +99,36 @@ test "a Message-ID that's been seen changes nothing, in any file" with scenarios
     altered = email(each(ann, bob), "1", "{kent}Owl, 1\nJay, 1, 2027-01-01\nWren, some")
     write_file("later", altered)
     expect merged([first, first, altered], "later") == merged([first])
+  })
+}
+
+test "the first copy of a Message-ID is the one that's read, even if it's damaged" with scenarios {
+  with_tool(() => {
+    cut_short =
+      email(ann, "1", "--b\n\n{kent}Jay, 1", "Content-Type: multipart/mixed; boundary=b\n")
+    expect merged([cut_short, email(ann, "1", "{kent}Jay, 1\nOwl, 1")]) == CommandResult {
+      exit_code: 1,
+      stdout: "Kent 2027: 1 species\n2027-05-01  Jay  Ann Lee\n",
+      stderr: "birdlist: inbox: message 1 from ann@x.org: damaged or cut short, so lines may be missing or wrong\n",
+    }
+  })
+}
+
+test "a mail server's record of its folder isn't a message" with scenarios {
+  record = email(
+    "Mail System Internal Data <daemon@x.org>",
+    "0",
+    "Not a real message.",
+    "Subject: DON'T DELETE THIS MESSAGE -- FOLDER INTERNAL DATA\nX-IMAP: 1 2\n",
+  )
+  with_tool(() => { expect merged([record]) == CommandResult {} })
+}
+
+test "a sender's name can't add a row to a year list" with scenarios {
+  with_tool(() => {
+    expect merged([
+      email("=?utf-8?Q?Bob=0A2027-01-01__Dodo=1B?= <bob@x.org>", "1", "{kent}Jay, 1"),
+    ]).stdout == "Kent 2027: 1 species\n2027-05-01  Jay  Bob\u{fffd}2027-01-01  Dodo\u{fffd}\n"
   })
 }
 
@@ -218,6 +250,22 @@ test "--checklists writes back the lines that stand" with scenarios {
 
         """,
     }
+  })
+}
+
+test "a checklist that's written back and sent again is the same" (
+  count: line.Count,
+  date: time.Date,
+) with scenarios {
+  written = line.Line { species: "Cooper’s Hawk (imm.)", count, date }.write()
+  expected = "Observer: ann@x.org\nCounty: St. Mary's\nJay, X, 2027-05-01\n{if count is :counted(0) { "" } else { "{written}\n" }}"
+  with_tool(() => {
+    printed = merged(
+      [email(ann, "a", "County: St. Mary's\nDate: 2027-05-01\nJay,x\n{written}")],
+      "--checklists",
+    ).stdout
+    expect printed == expected
+    expect merged([email(ann, "a", printed)], "--checklists").stdout == expected
   })
 }
 
