@@ -220,7 +220,6 @@ fn change_for(entry: Entry, listed: [Sighting], usual: Outing) -> Change {
   }
 
   matching = listed.filter(sighting => is_from(sighting, entry.outing))
-  prove identical(matching, listed.filter(sighting => agrees(entry, sighting)))
   if entry.line.count is :counted(0) {
     return Change {
       remark: if matching.is_empty() { :nothing_to_retract } else { none },

@@ -92,6 +92,8 @@ pub fn Ledger.receive(edit self, message: Message) -> List<Problem> {
   if message.id is some(id) { @positions[id] = at }
 
   var found = @checklists[at].apply(message.content)
+
+  // Earlier replies still lead where they did, unless this is a parent that came late.
   spec start = old self
   prove every earlier in start.history {
     if own_checklist(start, earlier) is some(other) {
@@ -102,6 +104,7 @@ pub fn Ledger.receive(edit self, message: Message) -> List<Problem> {
     }
   }
 
+  // A retraction still holds, since only this message can have put a sighting on.
   prove if own is not none { own_checklist(self, message) == at }
   prove every other, list in start.checklists {
     every sighting in @checklists[other].sightings {
@@ -123,6 +126,7 @@ pub fn Ledger.receive(edit self, message: Message) -> List<Problem> {
   prove every step in 0..start.history.size { @has_taken_effect(step) or is_early(@history, step) }
   prove @has_taken_effect(start.history.size) or is_early(@history, start.history.size)
 
+  // A line still stands, since only this message can have taken one off.
   prove every other, list in start.checklists {
     every sighting in list.sightings {
       @checklists[other].sightings.has(sighting)
@@ -132,6 +136,8 @@ pub fn Ledger.receive(edit self, message: Message) -> List<Problem> {
 
   prove every step in 0..start.history.size { @is_still_counted(step) }
   prove @is_still_counted(start.history.size)
+
+  // What backed each checklist still does, and this message backs whatever is new.
   prove every list in start.checklists { is_backed(list, @history) }
   prove is_backed(@checklists[at], @history)
 
