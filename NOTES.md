@@ -1,7 +1,7 @@
 # Notes
 
 ## Open questions about the spec
-None.
+- If an observer's own line, such as `From: my yard`, is just above a copied From and Subject header, which line starts the copy? Today it's the observer's, so their lines below it are lost, against the intent of rule 8. Starting at the nearer From line would instead read a short copy whose header has no Subject, against rule 7.
 
 ## Rules that must always hold
 1. Sending a message again changes nothing: of the messages that share a Message-ID, only the first is read.
@@ -36,6 +36,7 @@ None.
 
 **Copies of old messages**
 - A message is a reply if it has In-Reply-To or References, even one that names no Message-ID.
+- A From line starts a copy if a Subject line is among the next 11.
 - A "wrote:" line that's itself quoted starts no copy, so the lines below it are read.
 - If a body comes in several parts, as it does around a picture, a copy runs on through the later ones. A part with a file name is an attachment, unless it's the only text that's shown.
 - An attachment with no checklist above its copy is reported like any other that has none.
@@ -45,6 +46,7 @@ None.
 - A correction's lines become part of the checklist, so a reply to one's own correction is a reply to the checklist.
 - A reply that isn't to the sender's own checklist retracts nothing. If it has its own county and date, it counts as a new checklist from its sender.
 - A corrected line keeps the county and date that it doesn't give. An added species takes the checklist's, if it has just one of each. Otherwise the line is refused.
+- A checklist's counties and dates, for that purpose, are those of its sightings and of the latest headings of each kind that were sent for it, even in a correction that changed nothing.
 - If a checklist has a species on several dates or in several counties, a line replaces only the sightings that agree with the date and county it gives. If none does, it's added and reported.
 - A count of 0 retracts only sightings that agree with any date and county that it gives.
 - A reply with only headings moves nothing if the checklist has several such dates or counties, or if the reply has a line that's reported.

@@ -46,12 +46,37 @@ No rule can recognize every copy. One that starts in any other way, as in anothe
 The sender is whoever the From header names. The tool can't tell if that's forged.
 
 ## What's proved
-- A message whose Message-ID is already in the inbox changes nothing in it, and every other message is kept.
-- A checklist changes only by a reply to it, or to one of its corrections, from its sender's address.
-- A correction with species lines leaves alone the species that it doesn't name. One without any keeps every species and count.
-- A count of 0, with no date or county, takes that species off the checklist, unless the same message lists it again.
+**The inbox**
+- A message whose Message-ID is already in the inbox changes nothing in it, nor any checklist or notice. Every other message is kept, and takes effect exactly once.
+- The next message to take effect is always the earliest that isn't waiting for its parent, with undated ones last. A reply comes after its parent, unless it's itself part of a circle of replies.
+- A reply to the sender's own checklist, or to one of its corrections, is applied to that checklist, unless it's in a circle and came first. Any other message with a sender begins a new one. Either way its Message-ID leads to that checklist from then on.
+- A checklist changes in no other way, and never changes hands.
+
+**One checklist or correction**
+- A line with a count, a county and a date is always counted. One that leaves out the county or date takes it from the sightings that it corrects, or else from the checklist. If those don't settle it, the line changes nothing, and the message gets a problem to report.
+- A line with a count replaces its species' sightings if they all have one county and date, and otherwise just those that agree with the county and date that it gives.
+- A count of 0 retracts the sightings of its species that agree with any county and date that it gives, and no others. Another line of the same message may list one again.
+- After a correction with species lines, each sighting was there before or is what one of those lines says. The species that it doesn't name are left alone.
+- One without species lines keeps every species and count. It moves every sighting to its county or date if it has at most one heading of each kind, has no line that's reported, and the checklist has just one of each thing that it changes. Otherwise it moves none.
+
+**Once the whole inbox is merged**
+- Every species, count, date and county on a checklist was written in some message from that observer's address.
+- A line with a count, a county and a date, in a message with a sender and a Message-ID, still stands, unless a later correction of that checklist names its species or has headings and no species lines.
+- What a zero retracted is still gone, unless that message or a later correction of that checklist lists it again, or has headings and no species lines. This holds wherever the reply is in the inbox, unless it's part of a circle.
 - A species is on a county's year list exactly when it has a sighting there, in that year, that still stands. Its date is the earliest of those, and the observers of that day, and no others, are credited.
+
+**Lines**
 - Any species line, written back, parses to the same species, count and date.
 
 ## What's only tested
-The proofs start from messages that have been read, and end before the lists are printed. So these are only tested: reading the mbox, headers, bodies and attachments; leaving out a copy of an old message; finding the lines in a message and what each one says; deciding that two spellings are one name; the order in which messages take effect; that a valid checklist or correction does take effect, and which sightings of a species it replaces; and the printed output. One test compares the whole program with a plain model on generated inboxes, and another runs a million sightings through it.
+The proofs start from messages that have been read, and end before anything is printed. They say nothing of a run that crashes or never ends. So these are only tested:
+
+- reading the mbox, headers, bodies and attachments, and leaving out a copy of an old message
+- finding the lines in a message and what each one says, and deciding that two spellings are one name
+- that just one message of a circle, its earliest, goes ahead of its parent, and that putting messages in order ends
+- the order of a checklist's lines, and how often a repeated one appears
+- that the command passes the inbox to the merge and its result to the year lists, and all that it prints, including the notices and exit codes
+
+Two tests compare the whole program with a plain model on generated inboxes, with resends, copies, lines that inherit a county or date, and moves. Scripts run a million sightings and a thread of 50,000 corrections through it.
+
+Two things that only a bug could break are checked as it runs, and would stop it: that a message that's still waiting has a parent, and that a circle isn't empty.
