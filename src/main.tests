@@ -369,6 +369,31 @@ test "a checklist that isn't a reply is read below \"wrote:\"" with scenarios {
   })
 }
 
+// Some mail programs split a body in two around a picture.
+fn after_reply_with_picture(above: Str, below: Str) -> CommandResult {
+  after_own_reply(
+    "--b\n\n{above}\n--b\nContent-Type: image/jpeg\n\nxx\n--b\n\n{below}\n--b--",
+    "Content-Type: multipart/mixed; boundary=b\n",
+  )
+}
+
+test "a heading holds below a picture" with scenarios {
+  with_tool(() => {
+    expect after_reply_with_picture("Date: 2027-05-09\nBlue Jay, 3", "Cooper's Hawk, 1\nOsprey, 2")
+      == CommandResult { stdout: with_hawk("2027-05-09") }
+  })
+}
+
+test "a signature goes on below a picture" with scenarios {
+  with_tool(() => {
+    expect after_reply_with_picture("Cooper's Hawk, 0\n-- \nAnn", "Dover, 19901") == CommandResult {
+      exit_code: 1,
+      stdout: without_hawk,
+      stderr: "birdlist: inbox: message 2 from ann@x.org: \"Dover, 19901\": not counted, since it's below the signature line\n",
+    }
+  })
+}
+
 // The model has few of each thing, so that messages often overlap. Each is in its printed order.
 type Who = ann | bob
 type Place = kent | york
