@@ -201,6 +201,17 @@ fn copy_of(start: Start, copied: Piece) -> Text {
   "{start.text}\n\nSubject: May Day\n{copied.text()}"
 }
 
+test "a body reads the same in several parts as in one" (thread: Thread, pieces: List<Piece>) {
+  picture = attached("image/jpeg", "owl.jpg", owl_base64)
+  whole = Piece {
+    phrases: pieces.flat_map(piece => piece.phrases + [Phrase.blank]),
+    is_html: false,
+  }
+
+  expect content_of(thread, pieces.map(piece => piece.part()) + [picture])
+    == content_of(thread, [whole.part(), picture])
+}
+
 // A picture in a body splits it into parts, so a copy may go on in `rest`.
 test "a body reads the same with a copy at its end as without" (
   thread: Thread,
