@@ -24,6 +24,7 @@
 - Messages take effect in the order of their Date headers, with undated ones last, and a reply always after its parent.
 - Replies that go round in a circle, as a message that refers to itself does, come after all other mail. The circle's earliest message can't wait for its parent, but every other reply still does.
 - Plain text is preferred to HTML. An attachment is read if it's plain text or CSV, by its type or its name. Any other is reported, apart from pictures, sound, video and digital signatures. A forwarded message isn't read.
+- If a body comes in several parts, as it does around a picture, a heading, a signature or a copy runs on through the later ones. A part with a file name is an attachment, unless it's the only text that's shown.
 - A damaged message is read as far as possible, and reported.
 
 **Reading a checklist**
@@ -38,7 +39,6 @@
 - A message is a reply if it has In-Reply-To or References, even one that names no Message-ID.
 - A From line starts a copy if a Subject line is among the next 11.
 - A "wrote:" line that's itself quoted starts no copy, so the lines below it are read.
-- If a body comes in several parts, as it does around a picture, a copy runs on through the later ones. A part with a file name is an attachment, unless it's the only text that's shown.
 - An attachment with no checklist above its copy is reported like any other that has none.
 
 **Corrections**

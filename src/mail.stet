@@ -100,25 +100,23 @@ fn read_content(root: mime.Part) -> Submission {
   content
 }
 
-// Returns what the sender wrote in the parts that are shown as the body.
+// Returns what the sender wrote in the parts that are shown. The pieces of the body are one text.
 fn own_texts(parts: [mime.Part], is_in_reply: Bool, edit found: List<Problem>) -> List<Text> {
-  var texts = parts.map(part => {
-    text = text_of(part, edit found)
-    if part.headers.content_type() == "text/html" { html_text.of(text) } else { text }
-  })
+  var texts = List<Text>(), pieces = List<Text>(), body_at = 0
+  for part in parts {
+    source = text_of(part, edit found)
+    text = if part.headers.content_type() == "text/html" { html_text.of(source) } else { source }
 
-  // A file that's shown beside the sender's text is still an attachment.
-  var pieces = List<Int>()
-  for at, part in parts {
+    // A file that's shown beside the sender's text is still an attachment.
     if parts.size > 1 and part.headers.file_name() is not none {
-      texts[at] = copies.trim_attachment(texts[at])
+      texts.push(copies.trim_attachment(text))
     } else {
-      pieces.push(at)
+      if pieces.is_empty() { body_at = texts.size }
+      pieces.push(text)
     }
   }
 
-  trimmed = copies.trim_body(pieces.map(at => texts[at]), is_in_reply)
-  for piece, at in pieces { texts[at] = trimmed[piece] }
+  texts.insert(body_at, copies.trim_body(pieces, is_in_reply).join("\n\n"))
   texts
 }
 
