@@ -394,6 +394,27 @@ test "a signature goes on below a picture" with scenarios {
   })
 }
 
+test "a line that begins with \"On\" is reported like any other" with scenarios {
+  with_tool(() => {
+    expect after_own_reply("Date: 2027-05-02\nOn that day I saw only the 2 Ospreys").stdout
+      == with_hawk("2027-05-01")
+    expect merged([email(ann, "a", "{may_day}\nOn the pond, 2 Mallards")]) == CommandResult {
+      exit_code: 1,
+      stdout: with_hawk("2027-05-01"),
+      stderr: "birdlist: inbox: message 1 from ann@x.org: \"On the pond, 2 Mallards\": not counted, since it isn't like \"Blue Jay, 3\" or \"Blue Jay, 3, 2027-05-01\"\n",
+    }
+  })
+}
+
+test "a move holds above a \"wrote:\" line that's wrapped" with scenarios {
+  wrapped =
+    "On Sat, May 1, 2027 at 6:00 PM Ann Lee{each(" <\nann@x.org> ", " <ann@x.org>\n")}wrote:"
+  with_tool(() => {
+    expect after_own_reply("Date: 2027-05-02\n{wrapped}\n\n{each("> Osprey, 2", may_day)}")
+      == CommandResult { stdout: with_hawk("2027-05-02") }
+  })
+}
+
 // The model has few of each thing, so that messages often overlap. Each is in its printed order.
 type Who = ann | bob
 type Place = kent | york
