@@ -201,6 +201,20 @@ fn copy_of(start: Start, copied: Piece) -> Text {
   "{start.text}\n\nSubject: May Day\n{copied.text()}"
 }
 
+test "a mistyped sighting is reported, whatever words it begins with" (
+  thread: Thread,
+  drawn: Text,
+  gap: Bool,
+  below: Piece,
+) {
+  letters = drawn.bytes.filter(byte => byte.is_letter()).utf8_lossy()
+  written = "{each("a{letters}", "On", "From", "Sent", "Subject", "Date", "Original")} 2 Owls"
+  copied = each("", copy_of(:wrote, below), copy_of(:ruled, below))
+  body = "\nJay, 1\n{if gap { "\n" } else { "" }}{written}\n{below.text()}{copied}"
+  expect content_of(thread, [body]).problems
+    .has(Problem { reason: :unreadable_line, about: written })
+}
+
 test "a body reads the same in several parts as in one" (thread: Thread, pieces: List<Piece>) {
   picture = attached("image/jpeg", "owl.jpg", owl_base64)
   whole = Piece {
