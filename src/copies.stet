@@ -32,7 +32,18 @@ fn count_own(written: [Str], is_reply_body: Bool) -> Size {
     if starts_with_header(above[at..]) { return at }
   }
 
+  if 0 < end < lines.size and is_wrapped_attribution(lines[end - 1], lines[end]) { return end - 1 }
   end
+}
+
+// Whether these are the two halves of a line like "On 1 May 2027, Ann Lee <ann@x.org> wrote:".
+pub fn is_wrapped_attribution(first: Str, second: Str) -> Bool {
+  first.starts_with("On ")
+    and first.bytes.any(byte => byte.is_digit())
+    and not first.ends_with("wrote:")
+    and second.ends_with("wrote:")
+    and not second.starts_with("On ")
+    and not second.starts_with(">")
 }
 
 // "-----Original Message-----", which some phones run together with the header.

@@ -1,6 +1,7 @@
 // Finds the checklist in the text of a message, among its greetings, quotations and signature.
 import time
 import unicode
+import ./copies
 import ./line { Line }
 import ./names { Name }
 import ./problems { Problem, Reason }
@@ -64,7 +65,7 @@ fn Row.new(written: Str) -> Row {
 }
 
 fn kind_of(text: Str) -> Kind {
-  if text.is_empty() or text.starts_with(">") or is_attribution(text) { return :blank }
+  if text.is_empty() or text.starts_with(">") or text.ends_with("wrote:") { return :blank }
   if text.cut(':') is (label, some(after)) {
     value = after.trim()
     match label.trim().lower_ascii() {
@@ -76,9 +77,6 @@ fn kind_of(text: Str) -> Kind {
 
   if line.parse(text) is some(parsed) { :species(parsed) } else { :other }
 }
-
-// "On Saturday, Ann Lee wrote:" may be wrapped over two lines.
-fn is_attribution(text: Str) -> Bool { text.starts_with("On ") or text.ends_with("wrote:") }
 
 fn Row.is_checklist(self) -> Bool { @kind is :county(_) | :date(_) | :species(_) }
 
@@ -94,7 +92,13 @@ type Reader {
 }
 
 fn Reader.read(edit self, text: Str) {
-  rows = text.lines().map(written => Row(written))
+  var rows = text.lines().map(written => Row(written))
+  for at in 1..rows.size {
+    if copies.is_wrapped_attribution(rows[at - 1].text, rows[at].text) {
+      rows[at - 1].kind = :blank
+    }
+  }
+
   signature_at = rows.find_where(row => row.text == "--") else rows.size
   for paragraph in rows[..signature_at].split_where(row => row.kind is :blank) {
     is_list = paragraph.any(row => row.is_checklist())

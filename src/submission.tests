@@ -1,5 +1,3 @@
-import ./copies
-
 // Each entry as "species|count|county|date", and then each problem as "reason: line".
 fn summary(texts: [Text]) -> List<Text> {
   submission = read(texts)
