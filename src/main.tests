@@ -415,6 +415,23 @@ test "a move holds above a \"wrote:\" line that's wrapped" with scenarios {
   })
 }
 
+test "what's struck out by a style isn't counted" with scenarios {
+  page = "{divs(kent)}<div>Blue Jay, 3</div><div>Osprey, 2</div>"
+    + `<div><span style="text-decoration: line-through;">Cooper's Hawk, 1</span></div>`
+  with_tool(() => {
+    expect merged([email(ann, "a", page, "Content-Type: text/html\n")])
+      == CommandResult { stdout: without_hawk }
+  })
+}
+
+test "a stray end tag doesn't open a quotation up" with scenarios {
+  page = "<div>Cooper's Hawk, 0</div><blockquote></s>{divs(may_day)}</blockquote>"
+  with_tool(() => {
+    expect after_own_reply(page, "Content-Type: text/html\n")
+      == CommandResult { stdout: without_hawk }
+  })
+}
+
 // The model has few of each thing, so that messages often overlap. Each is in its printed order.
 type Who = ann | bob
 type Place = kent | york
