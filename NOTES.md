@@ -31,7 +31,7 @@
 - A checklist has `County:` and `Date:` headings, and then lines such as `Blue Jay, 3`, which may end with a date of their own. A line needs a count, or `X` for "not counted".
 - Dates are YYYY-MM-DD. A future date is accepted, and goes on that year's list.
 - A heading holds until the next of its kind, or the end of that body or attachment. Lines below a heading that can't be read aren't counted.
-- Quoted lines, struck-out HTML and a signature below `--` aren't read.
+- Quoted lines, HTML that's struck out or not displayed, and a signature below `--` aren't read.
 - Nor is a line that ends with "wrote:". The line above is taken for its first half if only that one begins with "On", and it has a digit.
 - Any other line is reported if it has a digit or shares a paragraph with checklist lines, and is otherwise taken for prose. A message with no checklist is reported once.
 - Names have no digits, commas or colons. Case, hyphens, apostrophes, full stops and a final "County" don't matter. Names aren't checked against any list, so a misspelling is another species or county.
