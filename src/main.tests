@@ -432,6 +432,30 @@ test "a stray end tag doesn't open a quotation up" with scenarios {
   })
 }
 
+test "a reply whose only heading is in its signature has no checklist" with scenarios {
+  with_tool(() => {
+    expect after_own_reply("Please take off the hawk.\n-- \nAnn Lee\nCounty: Kent")
+      == CommandResult {
+        exit_code: 1,
+        stdout: with_hawk("2027-05-01"),
+        stderr: "birdlist: inbox: message 2 from ann@x.org: no checklist was found\n",
+      }
+  })
+}
+
+test "a file that's shown above the body is reported if it isn't read" with scenarios {
+  file = "Content-Disposition: inline; filename=owls.txt\n\nFrom: Ann\nSubject: Owls\n{kent}Owl, 1"
+  body = "--b\n{file}\n--b\n\n{may_day}\n--b--"
+  with_tool(() => {
+    expect merged([email(ann, "a", body, "Content-Type: multipart/mixed; boundary=b\n")])
+      == CommandResult {
+        exit_code: 1,
+        stdout: with_hawk("2027-05-01"),
+        stderr: "birdlist: inbox: message 1 from ann@x.org: \"owls.txt\": not read, since it isn't a text file with a checklist in it\n",
+      }
+  })
+}
+
 // The model has few of each thing, so that messages often overlap. Each is in its printed order.
 type Who = ann | bob
 type Place = kent | york
