@@ -215,6 +215,25 @@ test "a mistyped sighting is reported, whatever words it begins with" (
     .has(Problem { reason: :unreadable_line, about: written })
 }
 
+// A file may be attached, or shown among the parts of the body.
+test "something is counted or reported for each message and each file" (
+  thread: Thread,
+  sent: Piece,
+  is_signed: Bool,
+) {
+  own = Piece {
+    ..sent,
+    phrases: if is_signed { [Phrase.signature] + sent.phrases } else { sent.phrases },
+  }
+
+  alone = content_of(thread, [own.part()])
+  expect not alone.entries.is_empty() or not alone.problems.is_empty()
+
+  file = own.file().replace("attachment;", each("attachment;", "inline;"))
+  both = content_of(thread, [file, "\nWren, 1"])
+  expect both.entries.size > 1 or not both.problems.is_empty()
+}
+
 test "a body reads the same in several parts as in one" (thread: Thread, pieces: List<Piece>) {
   picture = attached("image/jpeg", "owl.jpg", owl_base64)
   whole = Piece {
