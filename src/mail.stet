@@ -81,18 +81,8 @@ fn read_content(root: mime.Part) -> Submission {
   in_body = Set.of(body.map(part => (part.body_start, part.end)))
   for part in root.attachments() {
     if in_body.has((part.body_start, part.end)) or is_never_a_checklist(part.headers) { continue }
-    text = if is_text_file(part.headers) {
-      copies.trim_attachment(text_of(part, edit found))
-    } else {
-      ""
-    }
-
-    if submission.has_checklist(text) {
-      texts.push(text)
-    } else {
-      name = part.headers.file_name() else part.headers.content_type()
-      found.push(Problem { reason: :unread_attachment, about: name })
-    }
+    text = if is_text_file(part.headers) { text_of(part, edit found) } else { "" }
+    add_file(edit texts, text, part.headers, edit found)
   }
 
   var content = submission.read(texts)
@@ -109,7 +99,7 @@ fn own_texts(parts: [mime.Part], is_in_reply: Bool, edit found: List<Problem>) -
 
     // A file that's shown beside the sender's text is still an attachment.
     if parts.size > 1 and part.headers.file_name() is not none {
-      texts.push(copies.trim_attachment(text))
+      add_file(edit texts, text, part.headers, edit found)
     } else {
       if pieces.is_empty() { body_at = texts.size }
       pieces.push(text)
@@ -118,6 +108,17 @@ fn own_texts(parts: [mime.Part], is_in_reply: Bool, edit found: List<Problem>) -
 
   texts.insert(body_at, copies.trim_body(pieces, is_in_reply).join("\n\n"))
   texts
+}
+
+// Adds what the sender wrote in a file, or reports the file if that has no checklist.
+fn add_file(edit texts: List<Text>, text: Str, headers: mime.Headers, edit found: List<Problem>) {
+  own = copies.trim_attachment(text)
+  if submission.has_checklist(own) {
+    texts.push(own)
+  } else {
+    name = headers.file_name() else headers.content_type()
+    found.push(Problem { reason: :unread_attachment, about: name })
+  }
 }
 
 // A character that can't be decoded becomes U+FFFD, so its line is refused and the rest are read.

@@ -52,7 +52,17 @@ pub fn read(texts: [Text]) -> Submission {
   submission
 }
 
-pub fn has_checklist(text: Str) -> Bool { text.lines().any(written => Row(written).is_checklist()) }
+// A heading in a signature doesn't count, but a species line there does, so that it's reported.
+pub fn has_checklist(text: Str) -> Bool {
+  var is_in_signature = false
+  for written in text.lines() {
+    row = Row(written)
+    if row.starts_signature() { is_in_signature = true }
+    if row.kind is :species(_) or (row.is_checklist() and not is_in_signature) { return true }
+  }
+
+  false
+}
 
 // A line's text, with each run of whitespace made one space, and what it was read as.
 data Row { text: Text, kind: Kind }
@@ -80,6 +90,8 @@ fn kind_of(text: Str) -> Kind {
 
 fn Row.is_checklist(self) -> Bool { @kind is :county(_) | :date(_) | :species(_) }
 
+fn Row.starts_signature(self) -> Bool { @text == "--" }
+
 // Reads one text.
 type Reader {
   outing: Outing = Outing {},
@@ -99,7 +111,7 @@ fn Reader.read(edit self, text: Str) {
     }
   }
 
-  signature_at = rows.find_where(row => row.text == "--") else rows.size
+  signature_at = rows.find_where(row => row.starts_signature()) else rows.size
   for paragraph in rows[..signature_at].split_where(row => row.kind is :blank) {
     is_list = paragraph.any(row => row.is_checklist())
     for row in paragraph { @read_row(row, is_list) }
