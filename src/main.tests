@@ -456,6 +456,14 @@ test "a file that's shown above the body is reported if it isn't read" with scen
   })
 }
 
+test "a move holds directly above the rule that Outlook puts over its copy" with scenarios {
+  header = "From: {ann}\nSent: Saturday, May 1, 2027 6:00 PM\nTo: club@x.org\nSubject: May Day"
+  with_tool(() => {
+    expect after_own_reply("Date: 2027-05-02\n{"_".repeat(32)}\n{header}\n\n{may_day}")
+      == CommandResult { stdout: with_hawk("2027-05-02") }
+  })
+}
+
 // The model has few of each thing, so that messages often overlap. Each is in its printed order.
 type Who = ann | bob
 type Place = kent | york
