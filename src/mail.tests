@@ -280,13 +280,15 @@ test "a text reads the same with a copied header and message at its end as witho
   thread: Thread,
   own: Piece,
   is_bold: Bool,
+  is_ruled: Bool,
   copied: Piece,
   rest: Piece,
 ) {
   gap = "\n".repeat(if own.phrases.has(:from) { 12 } else { 0 })
   star = if is_bold { "*" } else { "" }
   header = "{star}From:{star} Ann\nDate: 2027-04-30\nTo: club\n{star}Subject:{star} May Day\n"
-  below = "{gap}{header}\n{copied.text()}"
+  rule = if is_ruled { "{"_".repeat(32)}\n" } else { "" }
+  below = "{gap}{rule}{header}\n{copied.text()}"
   expect content_of(thread, [own.part(below), rest.part()]) == content_of(thread, [own.part()])
   expect content_of(thread, [own.file(below), rest.file()])
     == content_of(thread, [own.file(), rest.file()])
