@@ -29,7 +29,8 @@ fn count_own(written: [Str], is_reply_body: Bool) -> Size {
   // A Subject line further down belongs to that copy, and can't make a header of a line above it.
   above = lines.first_items(end + 1)
   for at in 0..end {
-    if starts_with_header(above[at..]) { return at }
+    if not starts_with_header(above[at..]) { continue }
+    return if at > 0 and is_rule(lines[at - 1]) { at - 1 } else { at }
   }
 
   if 0 < end < lines.size and is_wrapped_attribution(lines[end - 1], lines[end]) { return end - 1 }
@@ -68,3 +69,6 @@ fn starts_with_header(lines: [Str]) -> Bool {
   lines[0].trim_prefix("*").starts_with("From:")
     and lines.first_items(header_lines).any(text => text.trim_prefix("*").starts_with("Subject:"))
 }
+
+// Outlook draws this between the reply and that header.
+fn is_rule(text: Str) -> Bool { not text.is_empty() and text.bytes.all(byte => byte == '_') }
