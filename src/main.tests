@@ -114,6 +114,17 @@ test "the first copy of a Message-ID is the one that's read, even if it's damage
   })
 }
 
+test "an inbox that stops in the middle of a line is reported" with scenarios {
+  whole = email(ann, "1", "{kent}Jay, 12, 2027-05-09")
+  with_tool(() => {
+    expect merged([whole.trim_suffix("2, 2027-05-09\n\n")]) == CommandResult {
+      exit_code: 1,
+      stdout: "Kent 2027: 1 species\n2027-05-01  Jay  Ann Lee\n",
+      stderr: "birdlist: inbox: message 1 from ann@x.org: damaged or cut short, so lines may be missing or wrong\n",
+    }
+  })
+}
+
 test "a mail server's record of its folder isn't a message" with scenarios {
   record = email(
     "Mail System Internal Data <daemon@x.org>",
