@@ -125,6 +125,18 @@ test "an inbox that stops in the middle of a line is reported" with scenarios {
   })
 }
 
+// A cut between two lines can't be seen.
+test "an inbox that's cut anywhere inside a line isn't called clean" (position: u16, is_crlf: Bool)
+    with scenarios {
+  messages = email(ann, "1", may_day) + reply(ann, "2", "1", "Osprey, 12, 2027-05-09\n\nThanks")
+  whole = if is_crlf { messages.replace("\n", "\r\n") } else { messages }
+  cut = whole[..1 + Int(position) % whole.size]
+  with_tool(() => {
+    expect merged([whole]).exit_code == 0
+    expect cut.ends_with("\n") or merged([cut]).exit_code != 0
+  })
+}
+
 test "a mail server's record of its folder isn't a message" with scenarios {
   record = email(
     "Mail System Internal Data <daemon@x.org>",
