@@ -25,7 +25,7 @@
 - Replies that go round in a circle, as a message that refers to itself does, come after all other mail. The circle's earliest message can't wait for its parent, but every other reply still does.
 - Plain text is preferred to HTML. An attachment is read if it's plain text or CSV, by its type or its name. Any other is reported, apart from pictures, sound, video and digital signatures. A forwarded message isn't read.
 - If a body comes in several parts, as it does around a picture, a heading, a signature or a copy runs on through the later ones. A part with a file name is an attachment, unless it's the only text that's shown.
-- A damaged message is read as far as possible, and reported.
+- A damaged message is read as far as possible, and reported. So is the last one in a file that doesn't end with a line break. A plain message that's cut between two lines looks whole.
 
 **Reading a checklist**
 - A checklist has `County:` and `Date:` headings, and then lines such as `Blue Jay, 3`, which may end with a date of their own. A line needs a count, or `X` for "not counted".

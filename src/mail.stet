@@ -20,10 +20,13 @@ pub data Message {
   content: Submission,
 }
 
-pub fn read(bytes: [u8], take origin: Origin) -> Message {
+pub fn read(bytes: [u8], take origin: Origin, is_cut_short: Bool = false) -> Message {
   (root, faults) = mime.parse(bytes, mime.Limits {})
   var content = read_content(root)
-  if not faults.is_empty() { content.problems.push_unique(Problem { reason: :damaged }) }
+  if is_cut_short or not faults.is_empty() {
+    content.problems.push_unique(Problem { reason: :damaged })
+  }
+
   Message {
     origin,
     id: ids_in(root.headers, "message-id").first(),

@@ -27,10 +27,19 @@ fn read_mbox(edit received: Inbox, file: cli.File?) {
   {
     var input = io.reader_or_stdin(file?.path()), reader = mbox.Reader.new(), number = 0
     reader.max_message_bytes = system.no_limit
-    while reader.next(() => input.next()) is some(stored) {
+    var bytes_read = 0, is_mid_line = false
+    while reader.next(() => {
+      chunk = try input.next()
+      bytes_read += chunk.size
+      if chunk.last() is some(byte) { is_mid_line = byte != '\n' }
+      chunk
+    }) is some(stored) {
       if stored.is_folder_data() { continue }
       number += 1
-      received.add(mail.read(stored.bytes, Origin { file: name, number }))
+
+      // Every line of an mbox ends with a line break, even the last.
+      is_cut_short = is_mid_line and reader.offset() == bytes_read
+      received.add(mail.read(stored.bytes, Origin { file: name, number }, is_cut_short))
     }
   } catch e {
     fail Failure.read_failed(match e {
