@@ -46,6 +46,33 @@ test "checklists are merged into a list for each county and year" with scenarios
   })
 }
 
+test "a bird is listed once, with or without its hyphens and apostrophes" with scenarios {
+  with_tool(() => {
+    result = merged([
+      email(ann, "1", "{kent}Whip-poor-will, 1\nCooper's Hawk, 1"),
+      email(bob, "2", "County: Kent\nDate: 2027-05-02\nWhippoorwill, 1\nCooper\u{2bc}s Hawk, 1"),
+    ])
+
+    expect result.stdout
+      == "Kent 2027: 2 species\n2027-05-01  Cooper's Hawk   Ann Lee\n2027-05-01  Whip-poor-will  Ann Lee\n"
+  })
+}
+
+test "names are put in order word by word" with scenarios {
+  with_tool(() => {
+    body = "Date: 2027-05-01\nCounty: Newton\nBluebird, 1\nBlue Jay, 1\nCounty: New York\nOwl, 1"
+    expect merged([email(bob, "1", body)]).stdout == """
+      New York 2027: 1 species
+      2027-05-01  Owl  Bob
+
+      Newton 2027: 2 species
+      2027-05-01  Blue Jay  Bob
+      2027-05-01  Bluebird  Bob
+
+      """
+  })
+}
+
 test "what can't be used is reported, and the rest is counted" with scenarios {
   with_tool(() => {
     result = merged([
