@@ -32,3 +32,12 @@ test "a county may be named with the word County or without it" {
   expect county("St. Mary's County").key == county("st marys").key
   expect county("Baltimore City").key != county("Baltimore County").key
 }
+
+test "no hyphen, apostrophe or full stop matters, wherever it is" (position: u8) {
+  plain = "Hawaii Amakihi"
+  at = Int(position) % (plain.size + 1)
+  mark = each("-", "–", ".", "'", "‘", "’", "\u{2bb}", "\u{2bc}")
+  marked = "{plain[..at]}{mark}{plain[at..]}"
+  expect species(marked).key == species(plain).key
+  expect county("{marked} County").key == county(plain).key
+}
