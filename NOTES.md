@@ -34,7 +34,7 @@
 - Quoted lines, HTML that's struck out or not displayed, and a signature below `--` aren't read.
 - Nor is a line that ends with "wrote:". The line above is taken for its first half if only that one begins with "On", and it has a digit.
 - Any other line is reported if it has a digit or shares a paragraph with checklist lines, and is otherwise taken for prose. A message with no checklist is reported once.
-- Names have no digits, commas or colons. Case, hyphens, apostrophes, full stops and a final "County" don't matter. Names aren't checked against any list, so a misspelling is another species or county.
+- Names have no digits, commas or colons. Case, spaces, hyphens, apostrophes, full stops and a final "County" don't matter. Names aren't checked against any list, so a misspelling is another species or county.
 
 **Copies of old messages**
 - A message is a reply if it has In-Reply-To or References, even one that names no Message-ID.

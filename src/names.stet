@@ -4,15 +4,19 @@ import unicode
 // `text` is the name as it was written. Two names mean the same thing if they have the same `key`.
 pub data Name { text: Text, key: Text }
 
-pub fn species(text: Str) -> Name { Name { text, key: key_of(text) } }
+// A hyphen may be typed as a space or left out, so a key has no spaces either.
+pub fn species(text: Str) -> Name { Name { text, key: words_of(text).replace(" ", "") } }
 
-pub fn county(text: Str) -> Name { Name { text, key: key_of(text).trim_suffix(" county") } }
+pub fn county(text: Str) -> Name { Name { text, key: county_words_of(text).replace(" ", "") } }
 
-fn key_of(text: Str) -> Text {
+pub fn county_words_of(text: Str) -> Text { words_of(text).trim_suffix(" county") }
+
+// The name in lower case and without its punctuation. Names are put in order by this.
+pub fn words_of(text: Str) -> Text {
   var plain = ""
   for c in unicode.name_key(text).chars {
     match c {
-      '\'' | '‘' | '’' => {}
+      '\'' | '‘' | '’' | '\u{2bb}' | '\u{2bc}' => {}
       '-' | '–' | '.' => plain.push(' ')
       else => plain.push_char(c)
     }

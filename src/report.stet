@@ -1,35 +1,50 @@
 // The text that the tool prints.
 import printf
 import unicode
-import ./checklist { Checklist }
+import ./checklist { Checklist, Sighting }
 import ./mail { Message }
+import ./names
 import ./problems { Problem }
 import ./year_lists { FirstSeen, Tick }
 
 // One table for each county and year, with the species in the order that they were first seen.
 pub fn year_lists(firsts: Map<Tick, FirstSeen>) -> Text {
   rows = firsts.entry_list().sorted_by(row => {
-    (row.key.county[..], row.key.year, row.value.date, row.key.species[..])
+    (
+      row.key.county[..],
+      row.key.year,
+      row.value.date,
+      names.words_of(shown(row.value).species.text),
+    )
   })
 
+  counties = rows
+    .chunks_by(row => row.key.county[..])
+    .sorted_by(years => names.county_words_of(shown(years[0].value).county.text))
+
   var tables = List<Text>()
-  for list in rows.chunks_by(row => (row.key.county[..], row.key.year)) {
-    county = list[0].value.records[0].sighting.county.text
-    cells = list.map(row => cells_of(row.value))
-    tables.push(
-      "{county} {list[0].key.year}: {list.size} species\n{unicode.format_table(cells, [])}"
-    )
+  for years in counties {
+    for list in years.chunks_by(row => row.key.year) {
+      county = shown(list[0].value).county.text
+      cells = list.map(row => cells_of(row.value))
+      tables.push(
+        "{county} {list[0].key.year}: {list.size} species\n{unicode.format_table(cells, [])}"
+      )
+    }
   }
 
   tables.join("\n")
 }
+
+// The sighting whose spellings are printed.
+fn shown(first: FirstSeen) -> read Sighting { first.records[0].sighting }
 
 fn cells_of(first: FirstSeen) -> List<Text> {
   var observers = first.records.map(record => record.observer)
   observers.sort_by(observer => observer.address[..])
   observers.dedup_by(observer => observer.address[..])
   credit = observers.map(observer => observer.name).join("; ")
-  ["{first.date}", first.records[0].sighting.species.text, credit]
+  ["{first.date}", shown(first).species.text, credit]
 }
 
 // Writes each checklist that has any sightings, in the form that observers send.
