@@ -50,7 +50,7 @@
 - A checklist's counties and dates, for that purpose, are those of its sightings and of the latest headings of each kind that were sent for it, even in a correction that changed nothing.
 - If a checklist has a species on several dates or in several counties, a line replaces only the sightings that agree with the date and county it gives. If none does, it's added and reported.
 - A count of 0 retracts only sightings that agree with any date and county that it gives.
-- A reply with only headings moves nothing if the checklist has several such dates or counties, or if the reply has a line that's reported.
+- A reply with only headings moves nothing if the checklist has several such dates or counties, or if the reply is damaged or has a line or an attachment that's reported.
 - A line that was refused isn't kept, so a correction has to send it again. Its notice is printed as long as its message is in the inbox.
 
 **Output**

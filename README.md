@@ -57,7 +57,7 @@ The sender is whoever the From header names. The tool can't tell if that's forge
 - A line with a count replaces its species' sightings if they all have one county and date, and otherwise just those that agree with the county and date that it gives.
 - A count of 0 retracts the sightings of its species that agree with any county and date that it gives, and no others. Another line of the same message may list one again.
 - After a correction with species lines, each sighting was there before or is what one of those lines says. The species that it doesn't name are left alone.
-- One without species lines keeps every species and count. It moves every sighting to its county or date if it has at most one heading of each kind, has no line that's reported, and the checklist has just one of each thing that it changes. Otherwise it moves none.
+- One without species lines keeps every species and count. It moves every sighting to its county or date if it has at most one heading of each kind, has no damage and no line or attachment that's reported, and the checklist has just one of each thing that it changes. Otherwise it moves none.
 
 **Once the whole inbox is merged**
 - Every species, count, date and county on a checklist was written in some message from that observer's address.
@@ -74,9 +74,10 @@ The proofs start from messages that have been read, and end before anything is p
 - reading the mbox, headers, bodies and attachments, and leaving out a copy of an old message
 - finding the lines in a message and what each one says, and deciding that two spellings are one name
 - that just one message of a circle, its earliest, goes ahead of its parent, and that putting messages in order ends
+- that a zero or a move that changes nothing is reported
 - the order of a checklist's lines, and how often a repeated one appears
 - that the command passes the inbox to the merge and its result to the year lists, and all that it prints, including the notices and exit codes
 
 Two tests compare the whole program with a plain model on generated inboxes, with resends, copies, lines that inherit a county or date, and moves. Scripts run a million sightings and a thread of 50,000 corrections through it.
 
-Two things that only a bug could break are checked as it runs, and would stop it: that a message that's still waiting has a parent, and that a circle isn't empty.
+A few things that only a bug could break are checked as it runs, and would stop it, such as that a message that's still waiting has a parent, and that a circle isn't empty.
