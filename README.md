@@ -35,6 +35,8 @@ To correct a checklist, reply to it from the same address, with just the lines t
 | `Blue Jay, 0` | retract a species |
 | only `County: Sussex` or `Date: 2027-05-02` | move the whole checklist |
 
+Send each new checklist as a new message, since a reply replaces the old one's sightings of the birds that it names. Delete a wrong line and don't just strike it out, since most mail programs also send a plain version in which it still stands.
+
 **Write corrections above the old message.** Some mail programs copy it into a reply without `>` marks. Nothing is counted or reported from the start of such a copy to the end of that body or attachment, though other attachments are still read. A copy starts at:
 
 - a line that ends with `wrote:`, in the body of a reply, unless the next thing that isn't blank is a marked quotation (a `>` line or an HTML blockquote). Lines below a marked quotation are read.
