@@ -514,6 +514,45 @@ test "a move holds directly above the rule that Outlook puts over its copy" with
   })
 }
 
+test "next week's list, sent as a reply, is reported where it moves a sighting" with scenarios {
+  with_tool(() => {
+    expect after_own_reply("County: Kent\nDate: 2027-05-08\nOsprey, 1\nWood Thrush, 2")
+      == CommandResult {
+        exit_code: 1,
+        stdout: """
+          Kent 2027: 4 species
+          2027-05-01  Blue Jay       Ann Lee
+          2027-05-01  Cooper's Hawk  Ann Lee
+          2027-05-08  Osprey         Ann Lee
+          2027-05-08  Wood Thrush    Ann Lee
+
+          """,
+        stderr: "birdlist: inbox: message 2 from ann@x.org: \"Osprey, 1\": taken as a correction, so a sighting was moved from Kent, 2027-05-01\n",
+      }
+  })
+}
+
+const osprey_in_sussex: Str = "Sussex 2027: 1 species\n2027-05-01  Osprey  Ann Lee\n"
+
+test "a line that moves a sighting to another county is reported" with scenarios {
+  with_tool(() => {
+    expect after_own_reply("County: Sussex\nOsprey, 1") == CommandResult {
+      exit_code: 1,
+      stdout: "Kent 2027: 2 species\n2027-05-01  Blue Jay       Ann Lee\n2027-05-01  Cooper's Hawk  Ann Lee\n\n{osprey_in_sussex}",
+      stderr: "birdlist: inbox: message 2 from ann@x.org: \"Osprey, 1\": taken as a correction, so a sighting was moved from Kent, 2027-05-01\n",
+    }
+  })
+}
+
+test "a move isn't reported if it has a 0, or its date is on the line" with scenarios {
+  body = "Osprey, 0\n{kent}Blue Jay, 4\nCooper's Hawk, 1, 2027-05-02\nCounty: Sussex\nOsprey, 2"
+  with_tool(() => {
+    expect after_own_reply(body) == CommandResult {
+      stdout: "Kent 2027: 2 species\n2027-05-01  Blue Jay       Ann Lee\n2027-05-02  Cooper's Hawk  Ann Lee\n\n{osprey_in_sussex}",
+    }
+  })
+}
+
 // The model has few of each thing, so that messages often overlap. Each is in its printed order.
 type Who = ann | bob
 type Place = kent | york
