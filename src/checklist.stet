@@ -91,6 +91,15 @@ pub fn Checklist.apply(edit self, sent: Submission) -> List<Problem> {
     }
   }
 
+  // A species line never takes a sighting off its county or its date without a notice, unless
+  // there's a 0 for it, or a line that changes only its date and has that date on it.
+  claim sent.entries.is_empty() or every sighting in before {
+    is_standing(@sightings, sighting)
+      or is_zeroed(sent.entries, sighting)
+      or is_redated(sent.entries, sighting)
+      or is_reported(result, :moved, sighting)
+  }
+
   // A correction with species lines leaves alone the species that it doesn't name.
   claim sent.entries.is_empty() or every sighting in old @sightings {
     @sightings.has(sighting) or is_named(sent.entries, sighting)

@@ -129,6 +129,35 @@ pub spec fn is_zeroed(entries: [Entry], sighting: Sighting) -> Bool {
   }
 }
 
+// Whether a line gives the sighting another date of its own, and no other county.
+spec fn is_redated(entries: [Entry], sighting: Sighting) -> Bool {
+  any entry in entries {
+    entry.species.key == sighting.species.key
+      and not is_zero(entry)
+      and (entry.line.date is some(date) and date != sighting.date)
+      and (if entry.outing.county is some(county) {
+        county.key == sighting.county.key
+      } else {
+        true
+      })
+  }
+}
+
+// Whether they're of one species, in one county on one date.
+spec fn is_same_record(a: Sighting, b: Sighting) -> Bool {
+  a.species.key == b.species.key and a.county.key == b.county.key and a.date == b.date
+}
+
+spec fn is_standing(after: [Sighting], sighting: Sighting) -> Bool {
+  any other in after { is_same_record(other, sighting) }
+}
+
+spec fn is_reported(found: [Problem], reason: Reason, sighting: Sighting) -> Bool {
+  any problem in found {
+    problem.reason == reason and problem.earlier is some(other) and is_same_record(other, sighting)
+  }
+}
+
 // The sighting of a line that leaves nothing to be inherited.
 pub spec fn in_full(entry: Entry) -> Sighting? {
   if is_zero(entry) { return none }

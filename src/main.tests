@@ -604,19 +604,16 @@ fn Body.rows(self) -> List<Row> {
   rows
 }
 
-fn Body.text(self) -> Text {
-  var text = ""
-  for row in @rows() {
-    text.add(match row {
-      :county(place) => "County: {place.name}\n"
-      :date(day) => "Date: {day.text}\n"
-      :species(bird, amount, none) => "{bird.name}, {amount.text}\n"
-      :species(bird, amount, some(day)) => "{bird.name}, {amount.text}, {day.text}\n"
-    })
+fn Row.text(self) -> Text {
+  match self {
+    :county(place) => "County: {place.name}"
+    :date(day) => "Date: {day.text}"
+    :species(bird, amount, none) => "{bird.name}, {amount.text}"
+    :species(bird, amount, some(day)) => "{bird.name}, {amount.text}, {day.text}"
   }
-
-  text
 }
+
+fn Body.text(self) -> Text { @rows().map(row => "{row.text()}\n").join("") }
 
 // `parent` and `resent` choose among the letters so far. A resend reuses that letter's Message-ID.
 // `copied` is sent as an unmarked copy of an old message, so the model takes no notice of it.
@@ -677,23 +674,54 @@ fn Sheet.move(edit self, places: [Place], days: [Day]) {
   }
 }
 
-fn Sheet.apply(edit self, rows: [Row]) {
-  var places = List<Place>(), days = List<Day>(), effects = List<(List<Standing>, Standing?)>()
+// What one species line does. `place` and `day` are what it takes from the headings above it.
+data Effect { line: Text, place: Place?, day: Day?, taken_off: List<Standing>, put_on: Standing? }
+
+// The notices for lines that were followed, though they may not have been meant.
+fn warnings_for(effects: [Effect]) -> List<Text> {
+  zeroed = effects.filter(effect => effect.put_on is none).flat_map(effect => effect.taken_off)
+  var warnings = List<Text>()
+  for effect in effects.filter(effect => effect.put_on is not none) {
+    moved = effect.taken_off.filter(one => not zeroed.has(one)).first_where(one => {
+      (effect.place is not none and effect.place != one.seen.place)
+        or (effect.day is not none and effect.day != one.seen.day)
+    })
+
+    if moved is some(one) {
+      was = "{one.seen.place.name}, {one.seen.day.text}"
+      warnings.push("\"{effect.line}\": taken as a correction, so a sighting was moved from {was}")
+    }
+  }
+
+  warnings
+}
+
+// Returns the warnings.
+fn Sheet.apply(edit self, rows: [Row]) -> List<Text> {
+  var places = List<Place>(), days = List<Day>(), effects = List<Effect>()
   for row in rows {
     match row {
       :county(place) => places.push(place)
       :date(day) => days.push(day)
       :species(bird, amount, day) => {
-        effects.push(@effect_of(bird, amount, places.last(), day else days.last()))
+        (taken_off, put_on) = @effect_of(bird, amount, places.last(), day else days.last())
+        effects.push(Effect {
+          line: row.text(),
+          place: places.last(),
+          day: if day is none { days.last() } else { none },
+          taken_off,
+          put_on,
+        })
       }
     }
   }
 
   if effects.is_empty() { @move(places, days) }
-  @lines.retain(one => not effects.any(effect => effect.0.has(one)))
-  @lines.append(effects.filter_map(effect => effect.1))
+  @lines.retain(one => not effects.any(effect => effect.taken_off.has(one)))
+  @lines.append(effects.filter_map(effect => effect.put_on))
   if not places.is_empty() { @places = places }
   if not days.is_empty() { @days = days }
+  warnings_for(effects)
 }
 
 fn model_checklists(sheets: [Sheet]) -> Text {
@@ -741,9 +769,10 @@ fn model_year_lists(sheets: [Sheet]) -> Text {
   tables.join("\n")
 }
 
-// Returns the messages that the letters are sent as, and the checklists that should come of them.
-fn modeled(letters: [Letter], is_newest_first: Bool) -> (List<Text>, List<Sheet>) {
-  var originals = List<Text>(), resends = List<Text>()
+// Returns the messages that the letters are sent as, and the checklists and warnings that should
+// come of them.
+fn modeled(letters: [Letter], is_newest_first: Bool) -> (List<Text>, List<Sheet>, List<Text>) {
+  var originals = List<Text>(), resends = List<Text>(), warnings = List<Text>()
   var sheets = List<Sheet>(), sheet_of = List<Size>()
   for letter in letters {
     sent = originals.size
@@ -760,18 +789,29 @@ fn modeled(letters: [Letter], is_newest_first: Bool) -> (List<Text>, List<Sheet>
       sheets.push(Sheet { who: letter.who })
     }
 
-    sheets[sheet_of[sent]].apply(letter.body.rows())
+    own = sheets[sheet_of[sent]].apply(letter.body.rows())
+    warnings = if is_newest_first { own + warnings } else { warnings + own }
     originals.push(letter_text(letter, sent, parent))
   }
 
   if is_newest_first { originals.reverse() }
-  (originals + resends, sheets)
+  (originals + resends, sheets, warnings)
+}
+
+// The notices of the kinds that the model gives, without the message that each is about.
+fn warnings_in(stderr: Str) -> List<Text> {
+  stderr.lines()
+    .filter(notice => notice.contains("moved from"))
+    .map(notice => copy (notice.cut_text("@x.org: ").1 else notice))
 }
 
 fn expect_as_modeled(letters: [Letter], is_newest_first: Bool) {
-  (messages, sheets) = modeled(letters, is_newest_first)
+  (messages, sheets, warnings) = modeled(letters, is_newest_first)
   with_tool(() => {
-    expect merged(messages).stdout == model_year_lists(sheets)
+    result = merged(messages)
+    expect result.stdout == model_year_lists(sheets)
+    expect warnings_in(result.stderr) == warnings
+    expect result.exit_code == if result.stderr.is_empty() { 0 } else { 1 }
     expect merged(messages, "--checklists").stdout == model_checklists(sheets)
   })
 }

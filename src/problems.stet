@@ -1,4 +1,5 @@
 // What the club's compiler is told about mail that couldn't be used as it was written.
+import ./checklist { Sighting }
 
 pub table Reason     | message: Str {
   no_sender          | "not counted, since it doesn't name exactly one sender"
@@ -15,9 +16,12 @@ pub table Reason     | message: Str {
   needs_date         | "not counted, since it needs a date of its own or a \"Date:\" heading above it"
   nothing_to_retract | "ignored, since there's no such sighting to retract"
   replaces_nothing   | "added, but it replaces none of the checklist's sightings of that species"
+  moved              | "taken as a correction, so a sighting was moved from"
   unclear_move       | "nothing was moved, since the checklist has several such dates or counties"
   not_a_correction   | "retracts nothing, since it isn't a reply to a checklist of the sender's"
 }
 
 // `about` is the line or the attachment that's at fault, or is empty for the whole message.
-pub data Problem { reason: Reason, about: Text = "" }
+// `earlier` is the sighting that the line replaced, if its county and date end the reason's
+// message.
+pub data Problem { reason: Reason, about: Text = "", earlier: Sighting? = none }
