@@ -1,11 +1,10 @@
 # Notes
 
 ## Open questions about the spec
-In each of the first six, a list can be wrong with no notice.
+In each of the first five, a list can be wrong with no notice.
 
 - Should a message that both retracts a sighting and lists it again be reported? Today the bird stays. That happens when a reply carries a copy that isn't recognized, as below "Ann schrieb:", or has the old checklist attached again. A notice would show those, but would also go to anyone who corrects a line by zeroing it and sending it again.
 - If an observer's own line, such as `From: my yard`, is just above a copied From and Subject header, which line starts the copy? Today it's the observer's, so their lines below it are lost, against the intent of rule 8. Starting at the nearer From line would instead read a short copy whose header has no Subject, against rule 7.
-- Should a reply that gives a new county or date be a correction? Today it is, so someone who sends next week's list by replying to last week's loses the earlier sighting of each bird that's on both. The alternative is to report every line that changes a date or county.
 - Should the HTML be read when a message has plain text too? Today the plain text is, and there a struck-out line looks like any other, so it's counted. But in HTML, lines that were indented with a blockquote are taken for a quotation, and are lost.
 - Should names be checked against the club's lists of species and counties? Today "Love, x", or "Dover, 19901" in a signature with no `--`, is listed as a bird.
 - Does the mail come through a list that puts its own address in From? If so, all its members are one observer, and can retract each other's birds. The sender would have to come from another header.
@@ -22,6 +21,7 @@ In each of the first six, a list can be wrong with no notice.
 6. A checklist line that's read and written back has the same species, count and date.
 7. A copy of an old message that starts in one of the ways that README.md lists never adds, restores or retracts a sighting.
 8. What I write above such a copy counts just as if the copy weren't there.
+9. A species line never takes my sighting off its county or its date without a notice, unless I wrote a 0 for it, or changed only its date and wrote that on the line.
 
 ## Other rules
 **Reading mail**
@@ -60,6 +60,7 @@ In each of the first six, a list can be wrong with no notice.
 - A checklist's counties and dates, for that purpose, are those of its sightings and of the latest headings of each kind that were sent for it, even in a correction that changed nothing.
 - If a checklist has a species on several dates or in several counties, a line replaces only the sightings that agree with the date and county it gives. If none does, it's added and reported.
 - A count of 0 retracts only sightings that agree with any date and county that it gives.
+- A line gets its "moved" notice even if another line of the message keeps the species at the old county and date.
 - A reply with only headings moves nothing if the checklist has several such dates or counties, or if the reply is damaged or has a line or an attachment that's reported.
 - A line that was refused isn't kept, so a correction has to send it again. Its notice is printed as long as its message is in the inbox.
 

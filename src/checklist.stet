@@ -94,10 +94,7 @@ pub fn Checklist.apply(edit self, sent: Submission) -> List<Problem> {
   // A species line never takes a sighting off its county or its date without a notice, unless
   // there's a 0 for it, or a line that changes only its date and has that date on it.
   claim sent.entries.is_empty() or every sighting in before {
-    is_standing(@sightings, sighting)
-      or is_zeroed(sent.entries, sighting)
-      or is_redated(sent.entries, sighting)
-      or is_reported(result, :moved, sighting)
+    is_standing(@sightings, sighting) or may_go(sighting, sent.entries, result)
   }
 
   // A correction with species lines leaves alone the species that it doesn't name.
@@ -168,8 +165,13 @@ fn replace_lines(edit sightings: List<Sighting>, entries: [Entry], usual: Outing
   }
 
   claim if entries.is_empty() { sightings == old sightings }
+  claim every sighting in old sightings {
+    is_standing(sightings, sighting) or may_go(sighting, entries, result)
+  }
 
   by_species = sightings.group_by(sighting => sighting.species.key)
+  zeroed = zeroed_by(entries, by_species)
+  prove every sighting in sightings { zeroed.has(sighting) == is_zeroed(entries, sighting) }
   var retracted = Set<Sighting>(), added = List<Sighting>(), found = List<Problem>()
   for at, entry in entries {
     invariant every sighting in retracted { is_named(entries, sighting) }
@@ -187,6 +189,9 @@ fn replace_lines(edit sightings: List<Sighting>, entries: [Entry], usual: Outing
     }
 
     invariant if is_any_refused(entries[..at], sightings, usual) { has_refusal(found) }
+    invariant every sighting in retracted {
+      is_standing(added, sighting) or may_go(sighting, entries, found)
+    }
 
     listed: [Sighting] = by_species.get(entry.species.key) else []
     prove identical(listed, listed_for(entry, sightings))
@@ -199,11 +204,42 @@ fn replace_lines(edit sightings: List<Sighting>, entries: [Entry], usual: Outing
     retracted.extend(change.retracted)
     if change.added is some(sighting) { added.push(sighting) }
     if change.remark is some(reason) { found.push(Problem { reason, about: entry.line.write() }) }
+    if warning_for(entry, change, zeroed) is some(problem) { found.push(problem) }
   }
 
   sightings.retain(sighting => not retracted.has(sighting))
   sightings.append(added)
   found
+}
+
+// The sightings that the lines with a count of 0 retract.
+fn zeroed_by(entries: [Entry], by_species: Map<Text, List<Sighting>>) -> Set<Sighting> {
+  claim every sighting: Sighting {
+    result.has(sighting) == any entry in entries {
+      is_zero(entry)
+        and (by_species.get(entry.species.key) is some(listed) and listed.has(sighting))
+        and agrees(entry, sighting)
+    }
+  }
+
+  var zeroed = Set<Sighting>()
+  for entry in entries {
+    if entry.line.count is not :counted(0) { continue }
+    listed: [Sighting] = by_species.get(entry.species.key) else []
+    zeroed.extend(listed.filter(sighting => is_from(sighting, entry.outing)))
+  }
+
+  zeroed
+}
+
+// A line that replaces a sighting is followed, but is reported if that may not have been meant.
+fn warning_for(entry: Entry, change: Change, zeroed: Set<Sighting>) -> Problem? {
+  added = try change.added
+  earlier = try change.retracted.first()  // All that a line replaces have one county and date.
+  is_moved_by_heading = added.county.key != earlier.county.key
+    or (added.date != earlier.date and entry.line.date != added.date)
+  if zeroed.has(earlier) or not is_moved_by_heading { return none }
+  Problem { reason: :moved, about: entry.line.write(), earlier }
 }
 
 // What one line does.
@@ -226,6 +262,11 @@ fn change_for(entry: Entry, listed: [Sighting], usual: Outing) -> Change {
     sighting.species == entry.species
       and sighting.count == entry.line.count
       and sighting.count is not :counted(0)
+  }
+
+  claim result.added is none or every sighting in result.retracted {
+    sighting.county.key == result.retracted[0].county.key
+      and sighting.date == result.retracted[0].date
   }
 
   matching = listed.filter(sighting => is_from(sighting, entry.outing))

@@ -25,7 +25,31 @@ test "a corrected line replaces its species, and keeps what it doesn't give" {
   expect after([first, "jay, 4"]) == [wren, "Kent: jay, 4, 2027-05-01"]
   expect after([first, "Jay, 3"]) == [wren, "Kent: Jay, 3, 2027-05-01"]
   expect after([first, "Jay, 3, 2027-05-09"]) == [wren, "Kent: Jay, 3, 2027-05-09"]
-  expect after([first, "County: York\nJay, 3"]) == [wren, "York: Jay, 3, 2027-05-01"]
+  expect after([first, "County: York\nJay, 3"])
+    == [wren, "York: Jay, 3, 2027-05-01", "moved: Jay, 3"]
+}
+
+test "a move is reported by what the line takes from a heading" {
+  first = "{kent}Jay, 3\nJay, 3"
+  later = "Kent: Jay, 1, 2027-05-08"
+  expect after([first, "Date: 2027-05-08\nJay, 1"]) == [later, "moved: Jay, 1"]
+  expect after([first, "Date: {each("2027-05-08", "2027-05-09")}\nJay, 1, 2027-05-08"]) == [later]
+  expect after([first, "County: KENT County\nJay, 1"]) == ["KENT County: Jay, 1, 2027-05-01"]
+  expect after([first, "County: York\nJay, 1, 2027-05-08"])
+    == ["York: Jay, 1, 2027-05-08", "moved: Jay, 1, 2027-05-08"]
+}
+
+test "only a 0 that retracts the sighting keeps its move from being reported" {
+  first = "{kent}Jay, 3"
+  later = "Kent: Jay, 1, 2027-05-08"
+  expect after([first, "Date: 2027-05-08\nJay, 1\nJay, 0, 2027-05-01"]) == [later]
+  expect after([first, "Date: 2027-05-08\nJay, 0\nJay, 1"])
+    == [later, "nothing_to_retract: Jay, 0", "moved: Jay, 1"]
+}
+
+test "a move is reported even if another line keeps the old county and date" {
+  expect after(["{kent}Jay, 3", "Jay, 3\nDate: 2027-05-08\nJay, 1"])
+    == ["Kent: Jay, 3, 2027-05-01", "Kent: Jay, 1, 2027-05-08", "moved: Jay, 1"]
 }
 
 test "a count of 0 retracts, unless the line gives another date or county" {

@@ -129,6 +129,13 @@ pub spec fn is_zeroed(entries: [Entry], sighting: Sighting) -> Bool {
   }
 }
 
+// Whether the observer plainly took the sighting off its county or date, or the compiler is told.
+spec fn may_go(sighting: Sighting, entries: [Entry], found: [Problem]) -> Bool {
+  is_zeroed(entries, sighting)
+    or is_redated(entries, sighting)
+    or is_reported(found, :moved, sighting)
+}
+
 // Whether a line gives the sighting another date of its own, and no other county.
 spec fn is_redated(entries: [Entry], sighting: Sighting) -> Bool {
   any entry in entries {

@@ -50,7 +50,7 @@ fn read_mbox(edit received: Inbox, file: cli.File?) {
   }
 }
 
-// Returns whether all the mail could be used as it was written.
+// Returns whether there was nothing to report.
 fn run(options: Options) -> Bool {
   var received = Inbox()
   if options.files.is_empty() { read_mbox(edit received, none) }

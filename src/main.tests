@@ -428,9 +428,13 @@ fn after_reply_with_picture(above: Str, below: Str) -> CommandResult {
 }
 
 test "a heading holds below a picture" with scenarios {
+  notices = ["Blue Jay, 3", "Cooper's Hawk, 1", "Osprey, 2"].map(written => {
+    "birdlist: inbox: message 2 from ann@x.org: \"{written}\": taken as a correction, so a sighting was moved from Kent, 2027-05-01\n"
+  })
+
   with_tool(() => {
     expect after_reply_with_picture("Date: 2027-05-09\nBlue Jay, 3", "Cooper's Hawk, 1\nOsprey, 2")
-      == CommandResult { stdout: with_hawk("2027-05-09") }
+      == CommandResult { exit_code: 1, stdout: with_hawk("2027-05-09"), stderr: notices.join("") }
   })
 }
 

@@ -1,4 +1,5 @@
-// What the club's compiler is told about mail that couldn't be used as it was written.
+// What the club's compiler is told about mail that couldn't be used as it was written, or that may
+// not have been meant.
 import ./checklist { Sighting }
 
 pub table Reason     | message: Str {

@@ -70,5 +70,7 @@ pub fn notice(message: Message, problem: Problem) -> Text {
   if message.sender is some(sender) { text.add(" from {sender.address}") }
   if not message.subject.is_empty() { text.add(" ({message.subject})") }
   if not problem.about.is_empty() { text.add(": \"{problem.about}\"") }
-  printf.replace_control_chars("{text}: {problem.reason.message}")
+  text.add(": {problem.reason.message}")
+  if problem.earlier is some(sighting) { text.add(" {sighting.county.text}, {sighting.date}") }
+  printf.replace_control_chars(text)
 }
