@@ -557,6 +557,34 @@ test "a move isn't reported if it has a 0, or its date is on the line" with scen
   })
 }
 
+test "a retraction that's undone by the old checklist, attached again, is reported" with scenarios {
+  zero = "--b\nContent-Type: text/plain\n\nCooper's Hawk, 0\n"
+  file = "--b\nContent-Type: text/plain\nContent-Disposition: attachment; filename=list.txt\n\n{may_day}\n"
+  parts = each(zero + file, file + zero)
+  with_tool(() => {
+    expect after_own_reply("{parts}--b--", "Content-Type: multipart/mixed; boundary=b\n")
+      == CommandResult {
+        exit_code: 1,
+        stdout: with_hawk("2027-05-01"),
+        stderr: "birdlist: inbox: message 2 from ann@x.org: \"Cooper's Hawk, 1\": counted, though it lists again what a 0 in this message retracts from Kent, 2027-05-01\n",
+      }
+  })
+}
+
+test "a species that's retracted may be listed for another date" with scenarios {
+  with_tool(() => {
+    expect after_own_reply("Osprey, 0\nDate: 2027-05-02\nOsprey, 2") == CommandResult {
+      stdout: """
+        Kent 2027: 3 species
+        2027-05-01  Blue Jay       Ann Lee
+        2027-05-01  Cooper's Hawk  Ann Lee
+        2027-05-02  Osprey         Ann Lee
+
+        """,
+    }
+  })
+}
+
 // The model has few of each thing, so that messages often overlap. Each is in its printed order.
 type Who = ann | bob
 type Place = kent | york
