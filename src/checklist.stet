@@ -84,7 +84,14 @@ pub fn Checklist.apply(edit self, sent: Submission) -> List<Problem> {
     not is_zeroed(sent.entries, sighting) or is_written(sent.entries, sighting)
   }
 
-  // Any other sighting only goes if a line of the same species takes its place.
+  // If a retracted species is left standing in that county on that date, the compiler is told.
+  claim every sighting in before {
+    if is_zeroed(sent.entries, sighting) and is_standing(@sightings, sighting) {
+      is_reported(result, :listed_again, sighting)
+    }
+  }
+
+  // A sighting with no zero only goes if a line of the same species takes its place.
   claim sent.entries.is_empty() or every sighting in before {
     @sightings.has(sighting) or is_zeroed(sent.entries, sighting) or any other in @sightings {
       other.species.key == sighting.species.key and is_written(sent.entries, other)

@@ -709,19 +709,29 @@ fn Sheet.move(edit self, places: [Place], days: [Day]) {
 // What one species line does. `place` and `day` are what it takes from the headings above it.
 data Effect { line: Text, place: Place?, day: Day?, taken_off: List<Standing>, put_on: Standing? }
 
+fn warning(effect: Effect, what: Str, was: Standing) -> Text {
+  "\"{effect.line}\": {what} from {was.seen.place.name}, {was.seen.day.text}"
+}
+
 // The notices for lines that were followed, though they may not have been meant.
 fn warnings_for(effects: [Effect]) -> List<Text> {
   zeroed = effects.filter(effect => effect.put_on is none).flat_map(effect => effect.taken_off)
   var warnings = List<Text>()
-  for effect in effects.filter(effect => effect.put_on is not none) {
+  for effect in effects {
+    listed = effect.put_on else continue
+    if zeroed.any(one => one.seen == listed.seen) {
+      warnings.push(
+        warning(effect, "counted, though it lists again what a 0 in this message retracts", listed)
+      )
+    }
+
     moved = effect.taken_off.filter(one => not zeroed.has(one)).first_where(one => {
       (effect.place is not none and effect.place != one.seen.place)
         or (effect.day is not none and effect.day != one.seen.day)
     })
 
     if moved is some(one) {
-      was = "{one.seen.place.name}, {one.seen.day.text}"
-      warnings.push("\"{effect.line}\": taken as a correction, so a sighting was moved from {was}")
+      warnings.push(warning(effect, "taken as a correction, so a sighting was moved", one))
     }
   }
 
@@ -833,7 +843,7 @@ fn modeled(letters: [Letter], is_newest_first: Bool) -> (List<Text>, List<Sheet>
 // The notices of the kinds that the model gives, without the message that each is about.
 fn warnings_in(stderr: Str) -> List<Text> {
   stderr.lines()
-    .filter(notice => notice.contains("moved from"))
+    .filter(notice => notice.contains("moved from") or notice.contains("again"))
     .map(notice => copy (notice.cut_text("@x.org: ").1 else notice))
 }
 

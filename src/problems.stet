@@ -18,6 +18,7 @@ pub table Reason     | message: Str {
   nothing_to_retract | "ignored, since there's no such sighting to retract"
   replaces_nothing   | "added, but it replaces none of the checklist's sightings of that species"
   moved              | "taken as a correction, so a sighting was moved from"
+  listed_again       | "counted, though it lists again what a 0 in this message retracts from"
   unclear_move       | "nothing was moved, since the checklist has several such dates or counties"
   not_a_correction   | "retracts nothing, since it isn't a reply to a checklist of the sender's"
 }
