@@ -1,9 +1,8 @@
 # Notes
 
 ## Open questions about the spec
-In each of the first five, a list can be wrong with no notice.
+In each of the first four, a list can be wrong with no notice.
 
-- Should a message that both retracts a sighting and lists it again be reported? Today the bird stays. That happens when a reply carries a copy that isn't recognized, as below "Ann schrieb:", or has the old checklist attached again. A notice would show those, but would also go to anyone who corrects a line by zeroing it and sending it again.
 - If an observer's own line, such as `From: my yard`, is just above a copied From and Subject header, which line starts the copy? Today it's the observer's, so their lines below it are lost, against the intent of rule 8. Starting at the nearer From line would instead read a short copy whose header has no Subject, against rule 7.
 - Should the HTML be read when a message has plain text too? Today the plain text is, and there a struck-out line looks like any other, so it's counted. But in HTML, lines that were indented with a blockquote are taken for a quotation, and are lost.
 - Should names be checked against the club's lists of species and counties? Today "Love, x", or "Dover, 19901" in a signature with no `--`, is listed as a bird.
@@ -22,6 +21,7 @@ In each of the first five, a list can be wrong with no notice.
 7. A copy of an old message that starts in one of the ways that README.md lists never adds, restores or retracts a sighting.
 8. What I write above such a copy counts just as if the copy weren't there.
 9. A species line never takes my sighting off its county or its date without a notice, unless I wrote a 0 for it, or changed only its date and wrote that on the line.
+10. If I retract a sighting, and the same message leaves that species standing in that county on that date, the compiler is told.
 
 ## Other rules
 **Reading mail**

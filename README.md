@@ -19,6 +19,7 @@ Messages and lines that couldn't be used as written are reported on standard err
 Some lines are counted and still reported in that way, so that you can ask the observer:
 
 - **moved:** the line replaced a sighting, and took another county or date from a heading, as next week's list does if it's sent as a reply. The notice gives the old county and date. There's none if a 0 in the same message retracts that sighting.
+- **again:** a 0 retracted a sighting, and this line of the same message lists that species for the same county and date, as the old checklist does if it's attached. The bird stays.
 
 ## For observers
 Put a checklist in the message, or attach it as a text file. Leave a blank line between it and anything else that you write.
@@ -61,7 +62,7 @@ The sender is whoever the From header names. The tool can't tell if that's forge
 **One checklist or correction**
 - A line with a count, a county and a date is always counted. One that leaves out the county or date takes it from the sightings that it corrects, or else from the checklist. If those don't settle it, the line changes nothing, and the message gets a problem to report.
 - A line with a count replaces its species' sightings if they all have one county and date, and otherwise just those that agree with the county and date that it gives.
-- A count of 0 retracts the sightings of its species that agree with any county and date that it gives, and no others. Another line of the same message may list one again.
+- A count of 0 retracts the sightings of its species that agree with any county and date that it gives, and no others. Another line of the same message may list one again. If that species is then still in that county on that date, the message gets an "again" problem to report.
 - After a correction with species lines, each sighting was there before or is what one of those lines says. The species that it doesn't name are left alone.
 - If a species line takes a sighting off its county or its date, the message gets a "moved" problem to report, with that county and date. The exceptions are a sighting that a 0 in the message retracts, and a species that one of its lines gives a new date of its own and no other county.
 - One without species lines keeps every species and count. It moves every sighting to its county or date if it has at most one heading of each kind, has no damage and no line or attachment that's reported, and the checklist has just one of each thing that it changes. Otherwise it moves none.
@@ -82,7 +83,7 @@ The proofs start from messages that have been read, and end before anything is p
 - finding the lines in a message and what each one says, and deciding that two spellings are one name
 - that just one message of a circle, its earliest, goes ahead of its parent, and that putting messages in order ends
 - that a zero or a move that changes nothing is reported
-- which line a "moved" notice names, and that no other line gets one
+- which line a "moved" or "again" notice names, and that no other line gets one
 - the order of a checklist's lines, and how often a repeated one appears
 - that the command passes the inbox to the merge and its result to the year lists, and all that it prints, including the notices and exit codes
 

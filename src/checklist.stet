@@ -176,6 +176,12 @@ fn replace_lines(edit sightings: List<Sighting>, entries: [Entry], usual: Outing
     is_standing(sightings, sighting) or may_go(sighting, entries, result)
   }
 
+  claim every sighting in old sightings {
+    if is_zeroed(entries, sighting) and is_standing(sightings, sighting) {
+      is_reported(result, :listed_again, sighting)
+    }
+  }
+
   by_species = sightings.group_by(sighting => sighting.species.key)
   zeroed = zeroed_by(entries, by_species)
   prove every sighting in sightings { zeroed.has(sighting) == is_zeroed(entries, sighting) }
@@ -198,6 +204,12 @@ fn replace_lines(edit sightings: List<Sighting>, entries: [Entry], usual: Outing
     invariant if is_any_refused(entries[..at], sightings, usual) { has_refusal(found) }
     invariant every sighting in retracted {
       is_standing(added, sighting) or may_go(sighting, entries, found)
+    }
+
+    invariant every sighting in sightings {
+      if is_zeroed(entries, sighting) and is_standing(added, sighting) {
+        is_reported(found, :listed_again, sighting)
+      }
     }
 
     listed: [Sighting] = by_species.get(entry.species.key) else []
@@ -243,10 +255,18 @@ fn zeroed_by(entries: [Entry], by_species: Map<Text, List<Sighting>>) -> Set<Sig
 fn warning_for(entry: Entry, change: Change, zeroed: Set<Sighting>) -> Problem? {
   added = try change.added
   earlier = try change.retracted.first()  // All that a line replaces have one county and date.
-  is_moved_by_heading = added.county.key != earlier.county.key
-    or (added.date != earlier.date and entry.line.date != added.date)
-  if zeroed.has(earlier) or not is_moved_by_heading { return none }
-  Problem { reason: :moved, about: entry.line.write(), earlier }
+  is_new_county = added.county.key != earlier.county.key
+  is_new_date = added.date != earlier.date
+  reason = if zeroed.has(earlier) {
+    if is_new_county or is_new_date { return none }
+    Reason.listed_again
+  } else if is_new_county or (is_new_date and entry.line.date != added.date) {
+    Reason.moved
+  } else {
+    return none
+  }
+
+  Problem { reason, about: entry.line.write(), earlier }
 }
 
 // What one line does.

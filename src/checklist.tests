@@ -91,6 +91,20 @@ test "two lines of one correction don't replace each other" {
     == ["Kent: Jay, 1, 2027-05-01", "Kent: Jay, 2, 2027-05-02"]
 }
 
+test "a line that lists again what a 0 retracts is counted and reported" {
+  first = "{kent}Jay, 3"
+  reply = each("Jay, 0\nJay, 1", "Jay, 1\nJay, 0", "Jay, 0\nJAY, 0\n{kent}Jay, 1")
+  expect after([first, reply]) == ["Kent: Jay, 1, 2027-05-01", "listed_again: Jay, 1"]
+  expect after([first, "Jay, 0\nCounty: York\nJay, 1"]) == ["York: Jay, 1, 2027-05-01"]
+  expect after([first, "Jay, 0", "Jay, 1"]) == ["Kent: Jay, 1, 2027-05-01"]
+}
+
+test "among several sightings of a species, only the retracted one is listed again" {
+  both = "County: Kent\nJay, 1, 2027-05-01\nJay, 2, 2027-05-02"
+  expect after([both, "Jay, 0, 2027-05-02\n{both}"])
+    == ["Kent: Jay, 1, 2027-05-01", "Kent: Jay, 2, 2027-05-02", "listed_again: Jay, 2, 2027-05-02"]
+}
+
 test "a corrected line that can't be read retracts nothing" {
   expect after(["{kent}Jay, 3", "Date: May 2\nJay, 4"])
     == ["Kent: Jay, 3, 2027-05-01", "bad_date: Date: May 2", "bad_heading: Jay, 4"]
