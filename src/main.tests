@@ -585,6 +585,27 @@ test "a species that's retracted may be listed for another date" with scenarios 
   })
 }
 
+test "a bold heading holds in a paragraph of its own" with scenarios {
+  with_tool(() => {
+    expect merged([email(ann, "a", "{kent}Blue Jay, 3\n\n*County:* Sussex\n\nOsprey, 2")])
+      == CommandResult {
+        stdout: "Kent 2027: 1 species\n2027-05-01  Blue Jay  Ann Lee\n\n{osprey_in_sussex}",
+      }
+  })
+}
+
+test "bold headings begin a checklist, and move it" with scenarios {
+  with_tool(() => {
+    result = merged([
+      email(ann, "a", "*County: Kent*\n**Date**: 2027-05-01\nBlue Jay, 3"),
+      reply(ann, "b", "a", "*Date:* 2027-05-02"),
+    ])
+
+    expect result
+      == CommandResult { stdout: "Kent 2027: 1 species\n2027-05-02  Blue Jay  Ann Lee\n" }
+  })
+}
+
 // The model has few of each thing, so that messages often overlap. Each is in its printed order.
 type Who = ann | bob
 type Place = kent | york

@@ -40,6 +40,16 @@ test "lines below a bad heading don't get the heading before it" {
   expect summary(["County:\nJay, 1"]) == ["bad_county: County:", "bad_heading: Jay, 1"]
 }
 
+test "a bold heading that can't be read is still a heading" {
+  expect summary(["County: Kent\nJay, 1\n\n*County:* Kent, I think\n\nOwl, 1"])
+    == ["Jay, 1|Kent|?", "bad_county: *County:* Kent, I think", "bad_heading: Owl, 1"]
+}
+
+test "a species line with asterisks isn't read" {
+  written = each("*Owl, 1*", "*Owl*, 1", "* Owl, 1", "Owl, 1*")
+  expect summary(["Jay, 1\n{written}"]) == ["Jay, 1|?|?", "unreadable_line: {written}"]
+}
+
 test "a line that may be a mistyped sighting is reported" {
   expect summary(["Jay, 1\nWren\n\n2 Owls\n\nWhat a day"])
     == ["Jay, 1|?|?", "unreadable_line: Wren", "unreadable_line: 2 Owls"]
