@@ -234,6 +234,35 @@ test "something is counted or reported for each message and each file" (
   expect both.entries.size > 1 or not both.problems.is_empty()
 }
 
+// A notice quotes its line as it was written, so this leaves the quotations out.
+fn without_quotations(content: Submission) -> Submission {
+  Submission {
+    ..content,
+    problems: content.problems.map(problem => Problem { reason: problem.reason }),
+  }
+}
+
+// Each mark is a position, and whether the asterisk there is a word of its own. That can only be
+// so where there's a space already, or at the start.
+test "a heading reads the same with asterisks anywhere in it as without" (
+  thread: Thread,
+  above: Piece,
+  marks: List<(u8, Bool)>,
+  below: Piece,
+) {
+  plain = each("County: St. Mary's County", "date : 2027-05-08", "County:", "Date: last Saturday")
+  var starred = copy plain
+  for (position, is_word) in marks {
+    at = Int(position) % (starred.size + 1)
+    starred.insert(at, if is_word and (at == 0 or starred[at - 1] == ' ') { "* " } else { "*" })
+  }
+
+  with_stars = "{starred}\n{below.text()}"
+  without = "{plain}\n{below.text()}"
+  expect without_quotations(content_of(thread, [above.part(with_stars), above.file(with_stars)]))
+    == without_quotations(content_of(thread, [above.part(without), above.file(without)]))
+}
+
 test "a body reads the same in several parts as in one" (thread: Thread, pieces: List<Piece>) {
   picture = attached("image/jpeg", "owl.jpg", owl_base64)
   whole = Piece {
