@@ -22,6 +22,7 @@ In each of the first four, a list can be wrong with no notice.
 8. What I write above such a copy counts just as if the copy weren't there.
 9. A species line never takes my sighting off its county or its date without a notice, unless I wrote a 0 for it, or changed only its date and wrote that on the line.
 10. If I retract a sighting, and the same message leaves that species standing in that county on that date, the compiler is told.
+11. Asterisks in a heading never change a list.
 
 ## Other rules
 **Reading mail**

@@ -29,7 +29,7 @@ Put a checklist in the message, or attach it as a text file. Leave a blank line 
     Blue Jay, 3
     Osprey, X, 2027-04-28
 
-Every species needs a count, or `X` if you didn't count. A line may end with a date of its own.
+Every species needs a count, or `X` if you didn't count. A line may end with a date of its own. A heading may be bold, since asterisks in it are ignored, but a species line with asterisks isn't counted.
 
 To correct a checklist, reply to it from the same address, with just the lines that change:
 

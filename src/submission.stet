@@ -77,8 +77,8 @@ fn Row.new(written: Str) -> Row {
 fn kind_of(text: Str) -> Kind {
   if text.is_empty() or text.starts_with(">") or text.ends_with("wrote:") { return :blank }
   if text.cut(':') is (label, some(after)) {
-    value = after.trim()
-    match label.trim().lower_ascii() {
+    value = without_asterisks(after)
+    match without_asterisks(label).lower_ascii() {
       "county" => return :county(if line.is_name(value) { names.county(value) } else { none })
       "date" => return :date(time.Date.parse(value))
       else => {}
@@ -87,6 +87,9 @@ fn kind_of(text: Str) -> Kind {
 
   if line.parse(text) is some(parsed) { :species(parsed) } else { :other }
 }
+
+// Mail programs send bold as asterisks. Taking one out may leave a space too many.
+fn without_asterisks(text: Str) -> Text { unicode.words(text.replace("*", "")).join(" ") }
 
 fn Row.is_checklist(self) -> Bool { @kind is :county(_) | :date(_) | :species(_) }
 
