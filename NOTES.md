@@ -1,15 +1,7 @@
 # Notes
 
 ## Open questions about the spec
-In each of the first four, a list can be wrong with no notice.
-
-- If an observer's own line, such as `From: my yard`, is just above a copied From and Subject header, which line starts the copy? Today it's the observer's, so their lines below it are lost, against the intent of rule 8. Starting at the nearer From line would instead read a short copy whose header has no Subject, against rule 7.
-- Should the HTML be read when a message has plain text too? Today the plain text is, and there a struck-out line looks like any other, so it's counted. But in HTML, lines that were indented with a blockquote are taken for a quotation, and are lost.
-- Should names be checked against the club's lists of species and counties? Today "Love, x", or "Dover, 19901" in a signature with no `--`, is listed as a bird.
-- Does the mail come through a list that puts its own address in From? If so, all its members are one observer, and can retract each other's birds. The sender would have to come from another header.
-- Should "Forwarded Message" start a copy? Thunderbird puts Subject above From there, so today the birds are credited to whoever forwards them, and only the header's lines are reported.
-- Which program exports the inbox? Today a Content-Length header is trusted, as Mutt and Dovecot need. With other programs, a sender who guessed the next message's exact size could hide it inside their own. And a message that Thunderbird has marked as deleted counts until the folder is compacted.
-- Should there be a limit on a message's size? There's none, so crafted mail can slow every run until it's removed. A correction that repeats one line 10,000 times, to a checklist that does too, takes about 20 seconds. A 20 KB subject above 20,000 unreadable lines takes about 800 MB.
+None.
 
 ## Rules that must always hold
 1. Sending a message again changes nothing: of the messages that share a Message-ID, only the first is read.
@@ -34,7 +26,7 @@ In each of the first four, a list can be wrong with no notice.
 - A reply's parent is its In-Reply-To, or if it has none, the last of its References.
 - Messages take effect in the order of their Date headers, with undated ones last, and a reply always after its parent.
 - Replies that go round in a circle, as a message that refers to itself does, come after all other mail. The circle's earliest message can't wait for its parent, but every other reply still does.
-- Plain text is preferred to HTML. An attachment is read if it's plain text or CSV, by its type or its name. Any other is reported, apart from pictures, sound, video and digital signatures. A message that's forwarded as an attachment isn't read.
+- An attachment is read if it's plain text or CSV, by its type or its name. Any other is reported, apart from pictures, sound, video and digital signatures. A message that's forwarded as an attachment isn't read.
 - If a body comes in several parts, as it does around a picture, a heading, a signature or a copy runs on through the later ones. A part with a file name is an attachment, unless it's the only text that's shown.
 - A damaged message is read as far as possible, and reported. So is the last one in a file that doesn't end with a line break. A plain message that's cut between two lines looks whole.
 
@@ -45,7 +37,7 @@ In each of the first four, a list can be wrong with no notice.
 - Quoted lines, HTML that's struck out or not displayed, and a signature below `--` aren't read.
 - Nor is a line that ends with "wrote:". The line above is taken for its first half if only that one begins with "On", and it has a digit.
 - Any other line is reported if it has a digit or shares a paragraph with checklist lines, and is otherwise taken for prose. A message with no checklist is reported once.
-- Names have no digits, commas or colons. Case, spaces, hyphens, apostrophes, full stops and a final "County" don't matter. Names aren't checked against any list, so a misspelling is another species or county.
+- Names have no digits, commas or colons. Case, spaces, hyphens, apostrophes, full stops and a final "County" don't matter.
 
 **Copies of old messages**
 - A message is a reply if it has In-Reply-To or References, even one that names no Message-ID.

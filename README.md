@@ -50,7 +50,14 @@ Send each new checklist as a new message, since a reply replaces the old one's s
 
 No rule can recognize every copy. One that starts in any other way, as in another language, is read as your own lines, and can bring back a bird that you retracted. Delete such a copy before you send.
 
-The sender is whoever the From header names. The tool can't tell if that's forged.
+## Limits
+- The first From line starts a copy, even if it's the observer's own `From: my yard`, just above a copied header. Their lines below it are lost.
+- "Forwarded Message" starts no copy, so the birds below it can be credited to whoever forwards them.
+- Plain text is preferred to HTML, so a line that's struck out only in the HTML is counted.
+- Names aren't checked against any list, so a misspelling is another species or county, and "Love, x" is a bird.
+- The sender is whoever the From header names, and the tool can't tell if that's forged. Mail has to come straight from the observers, and not through a mailing list that rewrites From. Its members would be one observer, and could retract each other's birds.
+- A Content-Length header is trusted, so a false one can hide the next message. Compact a folder before you export it, or messages that are marked as deleted still count.
+- A message has no limit on its size, so crafted mail can slow a run until it's removed.
 
 ## What's proved
 **The inbox**

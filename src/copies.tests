@@ -38,6 +38,11 @@ test "a Subject line in a copy doesn't hide the lines above it" {
   expect own("From: my yard\nJay, 1\nAnn wrote:\nSubject: List") == "From: my yard\nJay, 1"
 }
 
+test "\"Forwarded Message\" starts no copy" {
+  forwarded = "-------- Forwarded Message --------\nSubject: List\nFrom: Ann\n\nOwl, 1"
+  expect own(forwarded) == forwarded
+}
+
 test "any text can be trimmed" (pieces: List<Text>, is_reply: Bool) {
   expect trim_body(pieces, is_reply).size == pieces.size
 }

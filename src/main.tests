@@ -606,6 +606,18 @@ test "bold headings begin a checklist, and move it" with scenarios {
   })
 }
 
+test "the first From line starts a copy, even if it's the observer's own" with scenarios {
+  header = "From: Ann Lee\nSent: Saturday\nSubject: May Day"
+  with_tool(() => {
+    expect after_own_reply("From: my yard\nCooper's Hawk, 0\n\n{header}\n\n{may_day}")
+      == CommandResult {
+        exit_code: 1,
+        stdout: with_hawk("2027-05-01"),
+        stderr: "birdlist: inbox: message 2 from ann@x.org: no checklist was found\n",
+      }
+  })
+}
+
 // The model has few of each thing, so that messages often overlap. Each is in its printed order.
 type Who = ann | bob
 type Place = kent | york
