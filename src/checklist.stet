@@ -183,8 +183,7 @@ fn replace_lines(edit sightings: List<Sighting>, entries: [Entry], usual: Outing
   }
 
   by_species = sightings.group_by(sighting => sighting.species.key)
-  zeroed = zeroed_by(entries, by_species)
-  prove every sighting in sightings { zeroed.has(sighting) == is_zeroed(entries, sighting) }
+  zeroed = zeroed_by(entries, sightings)
   var retracted = Set<Sighting>(), added = List<Sighting>(), found = List<Problem>()
   for at, entry in entries {
     invariant every sighting in retracted { is_named(entries, sighting) }
@@ -232,20 +231,27 @@ fn replace_lines(edit sightings: List<Sighting>, entries: [Entry], usual: Outing
 }
 
 // The sightings that the lines with a count of 0 retract.
-fn zeroed_by(entries: [Entry], by_species: Map<Text, List<Sighting>>) -> Set<Sighting> {
-  claim every sighting: Sighting {
-    result.has(sighting) == any entry in entries {
-      is_zero(entry)
-        and (by_species.get(entry.species.key) is some(listed) and listed.has(sighting))
-        and agrees(entry, sighting)
-    }
-  }
+fn zeroed_by(entries: [Entry], sightings: [Sighting]) -> Set<Sighting> {
+  claim every sighting in sightings { result.has(sighting) == is_zeroed(entries, sighting) }
 
+  zeros = entries.filter(entry => entry.line.count is :counted(0))
+  by_species = zeros.group_by(zero => zero.species.key)
   var zeroed = Set<Sighting>()
-  for entry in entries {
-    if entry.line.count is not :counted(0) { continue }
-    listed: [Sighting] = by_species.get(entry.species.key) else []
-    zeroed.extend(listed.filter(sighting => is_from(sighting, entry.outing)))
+  for at, sighting in sightings {
+    invariant every other in zeroed { is_zeroed(entries, other) }
+    invariant every other in sightings[..at] { zeroed.has(other) or not is_zeroed(entries, other) }
+
+    own: [Entry] = by_species.get(sighting.species.key) else []
+    prove identical(own, zeros.filter(zero => zero.species.key == sighting.species.key))
+    prove every zero in own {
+      entries.has(zero) and is_zero(zero) and zero.species.key == sighting.species.key
+    }
+
+    prove every entry in entries {
+      own.has(entry) or not is_zero(entry) or entry.species.key != sighting.species.key
+    }
+
+    if own.any(zero => is_from(sighting, zero.outing)) { zeroed.add(sighting) }
   }
 
   zeroed
