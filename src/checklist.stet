@@ -225,6 +225,12 @@ fn replace_lines(edit sightings: List<Sighting>, entries: [Entry], usual: Outing
     if warning_for(entry, change, zeroed) is some(problem) { found.push(problem) }
   }
 
+  // A zero takes off every sighting of that record, so only an added one can stand in its place.
+  prove every sighting in sightings {
+    not is_zeroed(entries, sighting)
+      or every other in sightings { retracted.has(other) or not is_same_record(other, sighting) }
+  }
+
   sightings.retain(sighting => not retracted.has(sighting))
   sightings.append(added)
   found
@@ -243,14 +249,6 @@ fn zeroed_by(entries: [Entry], sightings: [Sighting]) -> Set<Sighting> {
 
     own: [Entry] = by_species.get(sighting.species.key) else []
     prove identical(own, zeros.filter(zero => zero.species.key == sighting.species.key))
-    prove every zero in own {
-      entries.has(zero) and is_zero(zero) and zero.species.key == sighting.species.key
-    }
-
-    prove every entry in entries {
-      own.has(entry) or not is_zero(entry) or entry.species.key != sighting.species.key
-    }
-
     if own.any(zero => is_from(sighting, zero.outing)) { zeroed.add(sighting) }
   }
 
