@@ -16,6 +16,12 @@ None.
 10. If I retract a sighting, and the same message leaves that species standing in that county on that date, the compiler is told.
 11. Asterisks in a heading never change a list.
 
+With `--names`, rules 4 and 5 are about the file's counties and species, and a form's sightings count as its species'. In the rules about corrections, here and below, a form is a species of its own. These hold too:
+
+12. A year list has only the file's counties and species, each species once, dated by its earliest unretracted sighting under any of its names or forms.
+13. An unretracted sighting is never left out without a notice, unless the file calls it Uncounted.
+14. Writing another name from the same line of the file never changes a year list.
+
 ## Other rules
 **Reading mail**
 - Nothing is kept between runs. The inbox is the record, and each run works the lists out from all of it.
@@ -57,6 +63,15 @@ None.
 - A reply with only headings moves nothing if the checklist has several such dates or counties, or if the reply is damaged or has a line or an attachment that's reported.
 - A line that was refused isn't kept, so a correction has to send it again. Its notice is printed as long as its message is in the inbox.
 
+**The club's list**
+- Its spaces are read as a checklist's are, so a line or a comment may be indented, and a run of spaces in a name is printed as one. Asterisks aren't allowed in a label or a name.
+- A Form line belongs to the nearest Species line above it, even if County or Uncounted lines come between.
+- A line at fault is reported ahead of a missing County or Species line, and a bad file ahead of an inbox that can't be read.
+- A 0 for a species gets no "again" notice for a form that's left standing, nor the other way round.
+- An unknown county is reported even if its only birds are Uncounted. An unknown bird in an unknown county gets both notices.
+- The "unknown" notices are in the order of `--checklists`. Each spells the name as its earliest sighting on that checklist does.
+- Other notices quote a line with the name that the observer wrote. The county that a sighting was moved or retracted from has its official name.
+
 **Output**
 - Lists are in order of county and year, and species in order of first date and name. Observers who tie are all named, in order of address.
-- A name is spelled as it is in one of the first-seen sightings.
+- Without `--names`, a name is spelled as it is in one of the first-seen sightings.
