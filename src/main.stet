@@ -1,10 +1,11 @@
-// birdlist [--checklists] [MBOX...]
+// birdlist [--checklists] [--names FILE] [MBOX...]
 //
 // Reads the club's inbox, prints the year lists, and reports the mail that couldn't be used.
 import cli
 import io
 import system
 import extra/mbox
+import ./club_list { ClubList }
 import ./inbox { Inbox }
 import ./mail { Origin }
 import ./merge
@@ -15,12 +16,22 @@ import ./year_lists
 data Options {
   files: List<cli.File>,  // the club's inbox, or standard input if there's none
   checklists: Bool,       // print each checklist as it now stands, and not the year lists
+  names: cli.File?,       // the club's list of the counties and birds that count
 }
 
-Options is cli.Cli { files as "MBOX" }
+Options is cli.Cli { files as "MBOX", names as "--names FILE" }
 
 // The ways that a run can fail. Each one holds the message for the user.
 type Failure = read_failed(Text) | write_failed(Text)
+
+fn read_club_list(file: cli.File) -> ClubList {
+  club_list.parse(io.read_text(file.path())) catch e {
+    fail Failure.read_failed(match e {
+      io.Error(error) => error.unquoted()
+      club_list.Fault(fault) => "{file.text()}: {fault.message()}"
+    })
+  }
+}
 
 fn read_mbox(edit received: Inbox, file: cli.File?) {
   name = file?.text() else "standard input"
@@ -52,6 +63,7 @@ fn read_mbox(edit received: Inbox, file: cli.File?) {
 
 // Returns whether there was nothing to report.
 fn run(options: Options) -> Bool {
+  _club = options.names.map(file => read_club_list(file))
   var received = Inbox()
   if options.files.is_empty() { read_mbox(edit received, none) }
   for file in options.files { read_mbox(edit received, file) }

@@ -618,6 +618,46 @@ test "the first From line starts a copy, even if it's the observer's own" with s
   })
 }
 
+fn merged_with_names(names: [u8], messages: [Text], arguments: Str = "") -> CommandResult {
+  write_file("names.txt", names)
+  merged(messages, "--names names.txt {arguments}")
+}
+
+test "no list is printed if the club's list is bad" with scenarios {
+  (names, message) = each(
+    (
+      "County: Kent\nSpecies: Osprey\nSpecies: Cooper's Hawk\nUncounted: Hawk sp., coopers hawk\n",
+      "line 4: \"coopers hawk\" is listed twice",
+    ),
+    (
+      "# Our list\nCounty: Kent\nForm: Oregon Junco\nSpecies: Dark-eyed Junco\nSpecies: Osprey\n",
+      "line 3: a Form needs a Species above it",
+    ),
+    ("County: Kent\nSpecies: Osprey,\n", "line 2: a name is empty"),
+    (
+      "Osprey\n",
+      "line 1: expected \"County:\", \"Species:\", \"Form:\" or \"Uncounted:\", and then names",
+    ),
+    ("Species: Osprey\n", "it has no \"County:\" line"),
+    ("County: Kent\n", "it has no \"Species:\" line"),
+  )
+
+  with_tool(() => {
+    expect merged_with_names(names, [email(ann, "a", "{kent}Osprey, 2")], each("", "--checklists"))
+      == CommandResult { exit_code: 2, stderr: "birdlist: names.txt: {message}\n" }
+  })
+}
+
+test "no list is printed if the club's list can't be read as UTF-8" with scenarios {
+  messages = [email(ann, "a", "{kent}Osprey, 2")]
+  with_tool(() => {
+    expect merged(messages, "--names x")
+      == CommandResult { exit_code: 2, stderr: "birdlist: x: no such file or folder\n" }
+    expect merged_with_names(concat(["County: Kent\nSpecies: Osprey\n# ", [0xe9]]), messages)
+      == CommandResult { exit_code: 2, stderr: "birdlist: names.txt: it isn't UTF-8 text\n" }
+  })
+}
+
 // The model has few of each thing, so that messages often overlap. Each is in its printed order.
 type Who = ann | bob
 type Place = kent | york
