@@ -2,6 +2,7 @@
 import unicode
 import ./line
 import ./names { Name }
+import ./submission { Submission }
 
 // `name` is the official one. `counts_as` is the species that it's listed as: itself, the species
 // of a form, or none if it's Uncounted.
@@ -9,6 +10,19 @@ pub data Bird { name: Name, counts_as: Name? }
 
 // Each map has the key of every name in the file, with what that name's line is about.
 pub type ClubList { pub readonly counties: Map<Text, Name>, pub readonly birds: Map<Text, Bird> }
+
+// Gives each known bird and county its official name, so that corrections needn't know the others.
+// An entry's `line` stays as it was written, for notices to quote.
+pub fn ClubList.make_official(self, edit sent: Submission) {
+  for edit entry in sent.entries {
+    if @birds.get(entry.species.key) is some(bird) { entry.species = bird.name }
+    entry.outing.county = entry.outing.county.map(county => @official_county(county))
+  }
+
+  for edit county in sent.headings.counties { county = @official_county(county) }
+}
+
+fn ClubList.official_county(self, name: Name) -> Name { @counties.get(name.key) else name }
 
 // What's wrong with a file.
 pub type Fault = on_line(Int, Mistake) | no_county | no_species

@@ -33,7 +33,7 @@ fn read_club_list(file: cli.File) -> ClubList {
   }
 }
 
-fn read_mbox(edit received: Inbox, file: cli.File?) {
+fn read_mbox(edit received: Inbox, file: cli.File?, club: ClubList?) {
   name = file?.text() else "standard input"
   {
     var input = io.reader_or_stdin(file?.path()), reader = mbox.Reader.new(), number = 0
@@ -50,7 +50,9 @@ fn read_mbox(edit received: Inbox, file: cli.File?) {
 
       // Every line of an mbox ends with a line break, even the last.
       is_cut_short = is_mid_line and reader.offset() == bytes_read
-      received.add(mail.read(stored.bytes, Origin { file: name, number }, is_cut_short))
+      var message = mail.read(stored.bytes, Origin { file: name, number }, is_cut_short)
+      if club is some(known) { known.make_official(edit message.content) }
+      received.add(message)
     }
   } catch e {
     fail Failure.read_failed(match e {
@@ -63,10 +65,10 @@ fn read_mbox(edit received: Inbox, file: cli.File?) {
 
 // Returns whether there was nothing to report.
 fn run(options: Options) -> Bool {
-  _club = options.names.map(file => read_club_list(file))
+  club = options.names.map(file => read_club_list(file))
   var received = Inbox()
-  if options.files.is_empty() { read_mbox(edit received, none) }
-  for file in options.files { read_mbox(edit received, file) }
+  if options.files.is_empty() { read_mbox(edit received, none, club) }
+  for file in options.files { read_mbox(edit received, file, club) }
 
   (book, notices) = merge.of(received)
   output = if options.checklists {

@@ -658,6 +658,84 @@ test "no list is printed if the club's list can't be read as UTF-8" with scenari
   })
 }
 
+const our_list: Str = """
+  # Our list
+  County: Kent, Knet
+  County: Sussex
+
+  Species: Blue Jay, BLJA
+  Species: Gray Catbird, Grey Catbird, GRCA
+  Species: Dark-eyed Junco
+  Form: Slate-colored Junco, SCJU
+  Form: Oregon Junco
+  Species: Rock Pigeon, Feral Pigeon
+  Species: Osprey
+  Uncounted: Gull sp.
+  Uncounted: Mallard × American Black Duck
+
+  """
+
+const knet: Str = "County: Knet\nDate: 2027-05-01\n"
+
+test "a correction may use other names than its checklist" with scenarios {
+  messages = [
+    email(ann, "a", "{knet}Grey Catbird, 1\nOsprey, 2"),
+    email(bob, "b", "County: Kent\nDate: 2027-05-02\nGray Catbird, 2"),
+    reply(ann, "c", "a", "County: Kent\nGRCA, 0\nOsprey, 3"),
+  ]
+
+  with_tool(() => {
+    expect merged_with_names(our_list, messages) == CommandResult {
+      stdout: "Kent 2027: 2 species\n2027-05-01  Osprey        Ann Lee\n2027-05-02  Gray Catbird  Bob\n",
+    }
+  })
+}
+
+test "two names of a county are one, for a line that inherits it and for a move" with scenarios {
+  messages = [
+    email(ann, "a", "{knet}BLJA, 1\nCounty: Kent\nOsprey, 2"),
+    reply(ann, "b", "a", "GRCA, 3"),
+    reply(ann, "c", "a", "County: SUSSEX County"),
+  ]
+
+  with_tool(() => {
+    expect merged_with_names(our_list, messages, "--checklists") == CommandResult {
+      stdout: """
+        Observer: ann@x.org
+        County: Sussex
+        Blue Jay, 1, 2027-05-01
+        Osprey, 2, 2027-05-01
+        Gray Catbird, 3, 2027-05-01
+
+        """,
+    }
+  })
+}
+
+test "a notice quotes the name that the observer wrote" with scenarios {
+  messages = [
+    email(ann, "a", "{knet}Grey Catbird, 1"),
+    reply(ann, "b", "a", "County: Sussex\nGRCA, 1"),
+  ]
+  with_tool(() => {
+    expect merged_with_names(our_list, messages) == CommandResult {
+      exit_code: 1,
+      stdout: "Sussex 2027: 1 species\n2027-05-01  Gray Catbird  Ann Lee\n",
+      stderr: "birdlist: inbox: message 2 from ann@x.org: \"GRCA, 1\": taken as a correction, so a sighting was moved from Kent, 2027-05-01\n",
+    }
+  })
+}
+
+test "counties are put in order by their official names" with scenarios {
+  names = "County: York, Adams\nCounty: Kent County, Zed\nSpecies: Owl"
+  body = "Date: 2027-05-01\nCounty: Adams\nOwl, 1\nCounty: Zed\nOwl, 1"
+  with_tool(() => {
+    expect merged_with_names(names, [email(bob, "a", body)]) == CommandResult {
+      stdout: "Kent County 2027: 1 species\n2027-05-01  Owl  Bob\n\nYork 2027: 1 species\n2027-05-01  Owl  Bob\n",
+    }
+  })
+}
+
 // The model has few of each thing, so that messages often overlap. Each is in its printed order.
 type Who = ann | bob
 type Place = kent | york
