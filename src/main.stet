@@ -74,7 +74,7 @@ fn run(options: Options) -> Bool {
   output = if options.checklists {
     report.checklists(book.checklists)
   } else {
-    report.year_lists(year_lists.first_seen(book.checklists))
+    report.year_lists(year_lists.first_seen(book.checklists, club))
   }
 
   io.with_stdout(print => print(output)) catch e {

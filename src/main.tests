@@ -736,6 +736,53 @@ test "counties are put in order by their official names" with scenarios {
   })
 }
 
+test "a year list has official names, in their order, and no Uncounted bird" with scenarios {
+  messages = [
+    email(ann, "a", "{knet}Feral Pigeon, 9\ngrey catbird, 1\nOsprey, 2\nGull sp., 12"),
+    email(bob, "b", "County: kent county\nDate: 2027-05-02\nGRCA, 2\nblja, 3"),
+  ]
+
+  with_tool(() => {
+    expect merged_with_names(our_list.replace("\n", each("\n", "\r\n")), messages)
+      == CommandResult {
+        stdout: """
+          Kent 2027: 4 species
+          2027-05-01  Gray Catbird  Ann Lee
+          2027-05-01  Osprey        Ann Lee
+          2027-05-01  Rock Pigeon   Ann Lee
+          2027-05-02  Blue Jay      Bob
+
+          """,
+      }
+  })
+}
+
+test "a form counts as its species, but is retracted by itself" with scenarios {
+  march = "County: Kent\nDate: 2027-03-01\n"
+  lists = [
+    email(ann, "a", "{march}Oregon Junco, 1, 2027-01-09\nDark-eyed Junco, 2, 2027-02-01\nSCJU, 8"),
+    email(bob, "b", "{march}Dark-eyed Junco, 4\nOregon Junco, 1"),
+  ]
+
+  (zeros, date, credit) = each(
+    ("Dark-eyed Junco, 0", "2027-01-09", "Ann Lee"),
+    ("Oregon Junco, 0", "2027-02-01", "Ann Lee"),
+    ("Oregon Junco, 0\nDark-eyed Junco, 0", "2027-03-01", "Ann Lee; Bob"),
+    ("Oregon Junco, 0\nDark-eyed Junco, 0\nSlate-colored Junco, 0", "2027-03-01", "Bob"),
+  )
+
+  with_tool(() => {
+    expect merged_with_names(our_list, lists + [reply(ann, "c", "a", zeros)])
+      == CommandResult { stdout: "Kent 2027: 1 species\n{date}  Dark-eyed Junco  {credit}\n" }
+  })
+}
+
+test "a county and year with nothing that counts has no table" with scenarios {
+  with_tool(() => {
+    expect merged_with_names(our_list, [email(ann, "a", "{kent}Gull sp., 12")]) == CommandResult {}
+  })
+}
+
 // The model has few of each thing, so that messages often overlap. Each is in its printed order.
 type Who = ann | bob
 type Place = kent | york

@@ -1,10 +1,12 @@
 // Works out when each species was first seen in each county and year, and by whom.
 import time
 import ./checklist { Checklist, Observer, Sighting }
+import ./club_list { ClubList }
 
 // A row of a year list. `county` and `species` are the keys of their names.
 pub data Tick { county: Text, year: Int, species: Text }
 
+// `sighting` has the names that it's listed under, so a form's has its species'.
 pub data Record { sighting: Sighting, observer: Observer }
 
 // The earliest date for a tick, with every record of it on that day.
@@ -14,24 +16,36 @@ pub fn tick_of(sighting: Sighting) -> Tick {
   Tick { county: sighting.county.key, year: sighting.date.year, species: sighting.species.key }
 }
 
-pub fn first_seen(checklists: [Checklist]) -> Map<Tick, FirstSeen> {
-  // Each sighting's species is listed, no later than that sighting. If that's the first day, its
-  // observer is credited.
+// With no club list, every name counts.
+pub fn first_seen(checklists: [Checklist], club: ClubList? = none) -> Map<Tick, FirstSeen> {
+  // The species of each sighting that counts is listed, no later than that sighting. If that's the
+  // first day, its observer is credited.
   claim every list in checklists {
-    every sighting in list.sightings { is_covered(result, sighting, list.observer) }
+    every sighting in list.sightings {
+      if counted_as(sighting, club) is some(counted) { is_covered(result, counted, list.observer) }
+    }
   }
 
-  // Nothing is listed, dated or credited without a sighting that stands.
-  claim every tick, first in result { is_backed(checklists, tick, first) }
+  // Nothing is listed, dated or credited without a sighting that stands, and that counts.
+  claim every tick, first in result { is_backed(checklists, club, tick, first) }
 
   var firsts = Map<Tick, FirstSeen>()
   for list in checklists {
     for sighting in list.sightings {
-      add(edit firsts, Record { sighting, observer: list.observer })
+      listed = as_listed(sighting, club) else continue
+      add(edit firsts, Record { sighting: listed, observer: list.observer })
     }
   }
 
   firsts
+}
+
+// The sighting under the names that a year list gives it, or none if it's on no list.
+fn as_listed(sighting: Sighting, club: ClubList?) -> Sighting? {
+  known = club else return sighting
+  county = try known.counties.get(sighting.county.key)
+  bird = try known.birds.get(sighting.species.key)
+  Sighting { species: try bird.counts_as, count: sighting.count, county, date: sighting.date }
 }
 
 fn add(edit firsts: Map<Tick, FirstSeen>, take record: Record) {
@@ -41,24 +55,36 @@ fn add(edit firsts: Map<Tick, FirstSeen>, take record: Record) {
   if date == first.date { first.records.push(record) }
 }
 
+spec fn counted_as(sighting: Sighting, club: ClubList?) -> Sighting? {
+  known = club else return sighting
+  if known.counties.get(sighting.county.key) is some(county)
+      and known.birds.get(sighting.species.key) is some(bird)
+      and bird.counts_as is some(species) {
+    Sighting { ..sighting, species, county }
+  } else {
+    none
+  }
+}
+
 spec fn is_covered(firsts: Map<Tick, FirstSeen>, sighting: Sighting, observer: Observer) -> Bool {
   firsts.get(tick_of(sighting)) is some(first)
     and first.date <= sighting.date
     and (first.date != sighting.date or first.records.has(Record { sighting, observer }))
 }
 
-spec fn is_backed(checklists: [Checklist], tick: Tick, first: FirstSeen) -> Bool {
+spec fn is_backed(checklists: [Checklist], club: ClubList?, tick: Tick, first: FirstSeen) -> Bool {
   first.records.size > 0 and every record in first.records {
     record.sighting.county.key == tick.county
       and record.sighting.species.key == tick.species
       and record.sighting.date.year == tick.year
       and record.sighting.date == first.date
-      and stands(checklists, record)
+      and stands(checklists, club, record)
   }
 }
 
-spec fn stands(checklists: [Checklist], record: Record) -> Bool {
+spec fn stands(checklists: [Checklist], club: ClubList?, record: Record) -> Bool {
   any list in checklists {
-    list.observer == record.observer and list.sightings.has(record.sighting)
+    list.observer == record.observer
+      and any sighting in list.sightings { counted_as(sighting, club) == record.sighting }
   }
 }
