@@ -70,7 +70,12 @@ fn run(options: Options) -> Bool {
   if options.files.is_empty() { read_mbox(edit received, none, club) }
   for file in options.files { read_mbox(edit received, file, club) }
 
-  (book, notices) = merge.of(received)
+  (book, mail_notices) = merge.of(received)
+  var notices = mail_notices
+  if club is some(known) {
+    for list in book.checklists { notices.append(report.unknown_notices(list, known)) }
+  }
+
   output = if options.checklists {
     report.checklists(book.checklists)
   } else {

@@ -783,6 +783,79 @@ test "a county and year with nothing that counts has no table" with scenarios {
   })
 }
 
+fn unknown(who: Str, what: Str, date: Str) -> Text {
+  "birdlist: checklist from {who}@x.org: unknown {what}, earliest date {date}: not counted, since it isn't in the club's list\n"
+}
+
+const in_kant: Str = "County: Kant\nDate: 2027-04-28\nOsprey, 1"
+
+test "an unknown bird or county is reported, and is on no year list" with scenarios {
+  body = "{kent}Bleu Jay, 3\nOsprey, 2\nMallard × American Black Duck, 1\n"
+    + "County: Sussex\nGull sp., 12\n\nThanks, x"
+  with_tool(() => {
+    expect merged_with_names(our_list, [email(ann, "a", body), email(bob, "b", in_kant)])
+      == CommandResult {
+        exit_code: 1,
+        stdout: "Kent 2027: 1 species\n2027-05-01  Osprey  Ann Lee\n",
+        stderr: unknown("ann", "bird \"Bleu Jay\"", "2027-05-01")
+          + unknown("ann", "bird \"Thanks\"", "2027-05-01")
+          + unknown("bob", "county \"Kant\"", "2027-04-28"),
+      }
+  })
+}
+
+test "an unknown name isn't reported once it's corrected, or added to the list" with scenarios {
+  lists = [email(ann, "a", "{kent}Bleu Jay, 3\nOsprey, 2"), email(bob, "b", in_kant)]
+  fixes = [reply(ann, "c", "a", "Bleu Jay, 0\nBlue Jay, 3"), reply(bob, "d", "b", "County: Kent")]
+  longer_list = our_list.replace("Knet", "Knet, Kant").replace("BLJA", "BLJA, Bleu Jay")
+  expected = CommandResult {
+    stdout: "Kent 2027: 2 species\n2027-04-28  Osprey    Bob\n2027-05-01  Blue Jay  Ann Lee\n",
+  }
+
+  with_tool(() => {
+    expect merged_with_names(our_list, lists[..] + fixes) == expected
+    expect merged_with_names(longer_list, lists) == expected
+  })
+}
+
+test "each checklist has one notice for a name, with its earliest date, after the other notices"
+    with scenarios {
+  messages = [
+    email(ann, "a", "{kent}Dodo, 1\nCounty: Dodo\nDODO, 1, 2026-12-31\nGull sp., 1, 2026-06-01"),
+    email(ann, "b", "{kent}Dodo, 1\ndodo, 2\nOsprey, 0"),
+  ]
+
+  with_tool(() => {
+    expect merged_with_names(our_list, messages) == CommandResult {
+      exit_code: 1,
+      stderr: "birdlist: inbox: message 2 from ann@x.org: \"Osprey, 0\": ignored, since there's no such sighting to retract\n"
+        + unknown("ann", "bird \"DODO\"", "2026-12-31")
+        + unknown("ann", "county \"Dodo\"", "2026-06-01")
+        + unknown("ann", "bird \"Dodo\"", "2027-05-01"),
+    }
+  })
+}
+
+test "--checklists has every sighting, under its line's official name if it has one"
+    with scenarios {
+  messages = [email(ann, "a", "{knet}GRCA, 1\nSCJU, X\ngull sp, 12\nBleu Jay, 3")]
+  with_tool(() => {
+    expect merged_with_names(our_list, messages, "--checklists") == CommandResult {
+      exit_code: 1,
+      stdout: """
+        Observer: ann@x.org
+        County: Kent
+        Gray Catbird, 1, 2027-05-01
+        Slate-colored Junco, X, 2027-05-01
+        Gull sp., 12, 2027-05-01
+        Bleu Jay, 3, 2027-05-01
+
+        """,
+      stderr: unknown("ann", "bird \"Bleu Jay\"", "2027-05-01"),
+    }
+  })
+}
+
 // The model has few of each thing, so that messages often overlap. Each is in its printed order.
 type Who = ann | bob
 type Place = kent | york

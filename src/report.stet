@@ -2,9 +2,11 @@
 import printf
 import unicode
 import ./checklist { Checklist, Sighting }
+import ./club_list { ClubList }
 import ./mail { Message }
 import ./names
 import ./problems { Problem }
+import ./unknown_names
 import ./year_lists { FirstSeen, Tick }
 
 // One table for each county and year, with the species in the order that they were first seen.
@@ -73,4 +75,14 @@ pub fn notice(message: Message, problem: Problem) -> Text {
   text.add(": {problem.reason.message}")
   if problem.earlier is some(sighting) { text.add(" {sighting.county.text}, {sighting.date}") }
   printf.replace_control_chars(text)
+}
+
+// One line for each name on the checklist that isn't in the club's list.
+pub fn unknown_notices(list: Checklist, club: ClubList) -> List<Text> {
+  unknown_names.on(list, club).map((_, unknown) => {
+    what = "unknown {unknown.kind.name} \"{unknown.name.text}\", earliest date {unknown.date}"
+    printf.replace_control_chars(
+      "checklist from {list.observer.address}: {what}: not counted, since it isn't in the club's list"
+    )
+  })
 }
