@@ -1133,15 +1133,129 @@ test "matches a simple model" (letters: List<Letter>, is_newest_first: Bool) wit
   expect_as_modeled(letters, is_newest_first)
 }
 
+fn thread_of(first: Body, corrections: [(u8, Body)]) -> List<Letter> {
+  var letters: List<Letter> = [Letter { who: :ann, body: first }]
+  for (parent, body) in corrections { letters.push(Letter { who: :ann, parent, body }) }
+  letters
+}
+
 // Among many letters from anyone, few checklists get more than one correction.
 test "one checklist and its corrections match the model" (
   first: Body,
   corrections: List<(u8, Body)>,
   is_newest_first: Bool,
 ) with scenarios {
-  var letters: List<Letter> = [Letter { who: :ann, body: first }]
-  for (parent, body) in corrections { letters.push(Letter { who: :ann, parent, body }) }
-  expect_as_modeled(letters, is_newest_first)
+  expect_as_modeled(thread_of(first, corrections), is_newest_first)
+}
+
+// The model's club list always has Kent, and the jay as a species.
+data Club { has_york: Bool, owl: Role }
+
+type Role = species | form | uncounted | unknown
+
+// Each official name, with the other name on its line.
+fn Club.aliases(self) -> List<(Text, Text)> {
+  var pairs: List<(Text, Text)> = [("kent", "Knet"), ("jay", "Whisky-jack")]
+  if @has_york { pairs.push(("york", "Ebor")) }
+  if @owl is not :unknown { pairs.push(("owl", "Hooter")) }
+  pairs
+}
+
+fn Club.file(self) -> Text {
+  @aliases()
+    .map(((name, alias)) => {
+      label = match name {
+        "jay" => "species"
+        "owl" => @owl.name
+        else => "county"
+      }
+
+      "{label}: {name}, {alias}\n"
+    })
+    .join("")
+}
+
+// The bits of `choices` say in turn whether a line of the inbox has other names.
+fn Club.respelled(self, inbox: Str, choices: u64) -> Text {
+  var text = ""
+  for at, written in inbox.lines() {
+    var row = copy written
+    if ((choices >> (at % 64)) & 1) == 1 {
+      for (name, alias) in @aliases() { row = row.replace(name, alias) }
+    }
+
+    text.add("{row}\n")
+  }
+
+  text
+}
+
+// The sheet with only the lines that count, and each form as its species.
+fn Club.counted(self, sheet: Sheet) -> Sheet {
+  var lines = sheet.lines.filter(one => {
+    (one.seen.place is :kent or @has_york) and (one.seen.bird is :jay or @owl is :species | :form)
+  })
+
+  if @owl is :form {
+    for edit one in lines { one.seen.bird = :jay }
+  }
+
+  Sheet { who: sheet.who, lines }
+}
+
+fn Club.unknown_in(self, seen: Seen) -> List<Text> {
+  var found = List<Text>()
+  if seen.place is :york and not @has_york { found.push("county \"york\"") }
+  if seen.bird is :owl and @owl is :unknown { found.push("bird \"owl\"") }
+  found
+}
+
+fn Club.notices(self, sheet: Sheet) -> Text {
+  Set.of(sheet.lines.flat_map(one => @unknown_in(one.seen)))
+    .map(what => {
+      days = days_of(sheet.lines.filter(one => @unknown_in(one.seen).has(what)))
+      unknown(sheet.who.name, what, days.map(day => day.text).sorted()[0])
+    })
+    .join("")
+}
+
+// The other notices are those of a run with no club list, on an inbox with only official names.
+fn expect_as_modeled_with_names(letters: [Letter], club: Club, choices: u64) {
+  (messages, sheets, _) = modeled(letters, is_newest_first: false)
+  respelled = [club.respelled(messages.join(""), choices)]
+  with_tool(() => {
+    notices = merged(messages).stderr + sheets.map(sheet => club.notices(sheet)).join("")
+    result = merged_with_names(club.file(), respelled)
+    expect result.stdout == model_year_lists(sheets.map(sheet => club.counted(sheet)))
+    expect result.exit_code == if notices.is_empty() { 0 } else { 1 }
+
+    // A notice quotes a species line or a heading as it was written.
+    var reported = copy result.stderr
+    for (name, alias) in club.aliases() {
+      reported = reported.replace("\"{alias},", "\"{name},").replace(": {alias}\"", ": {name}\"")
+    }
+
+    expect reported == notices
+    expect merged_with_names(club.file(), respelled, "--checklists")
+      == CommandResult { ..result, stdout: model_checklists(sheets) }
+  })
+}
+
+test "matches the model with a club list, whichever names are written" (
+  letters: List<Letter>,
+  club: Club,
+  choices: u64,
+) with scenarios {
+  expect_as_modeled_with_names(letters, club, choices)
+}
+
+test "one checklist and its corrections match the model with a club list" (
+  first: Body,
+  corrections: List<(u8, Body)>,
+  club: Club,
+  choices: u64,
+) with scenarios {
+  expect_as_modeled_with_names(thread_of(first, corrections), club, choices)
 }
 
 const varied: Str = """
