@@ -10,10 +10,34 @@ pub data Bird { name: Name, counts_as: Name? }
 
 // Each map has the key of every name in the file, with what that name's line is about.
 pub type ClubList { pub readonly counties: Map<Text, Name>, pub readonly birds: Map<Text, Bird> }
+  // An official name stands for itself, and a bird only counts as one that's a species.
+  claim every _, county in @counties { @counties.get(county.key) == county }
+  claim every _, bird in @birds { @birds.get(bird.name.key) == bird }
+  claim every _, bird in @birds {
+    if bird.counts_as is some(name) { @has_species(name) }
+  }
+
+// Whether this is the official name on a Species line.
+pub spec fn ClubList.has_species(self, name: Name) -> Bool {
+  @birds.get(name.key) == Bird { name, counts_as: name }
+}
 
 // Gives each known bird and county its official name, so that corrections needn't know the others.
 // An entry's `line` stays as it was written, for notices to quote.
 pub fn ClubList.make_official(self, edit sent: Submission) {
+  spec written = old sent
+  claim sent.entries.size == written.entries.size and every at, entry in written.entries {
+    sent.entries[at].species == (@birds.get(entry.species.key)?.name else entry.species)
+      and sent.entries[at].outing.county
+        == entry.outing.county.map(county => @counties.get(county.key) else county)
+      and sent.entries[at].outing.date == entry.outing.date
+      and sent.entries[at].line == entry.line
+  }
+
+  claim sent.headings.counties
+    == written.headings.counties.map(county => @counties.get(county.key) else county)
+  claim sent.headings.dates == written.headings.dates and sent.problems == written.problems
+
   for edit entry in sent.entries {
     if @birds.get(entry.species.key) is some(bird) { entry.species = bird.name }
     entry.outing.county = entry.outing.county.map(county => @official_county(county))
@@ -50,6 +74,8 @@ fn Mistake.message(self) -> Text {
 pub fn parse(text: Str) -> ClubList {
   var club = ClubList { counties: Map(), birds: Map() }, nearest_species: Name? = none
   for at, written in text.lines() {
+    invariant if nearest_species is some(species) { club.has_species(species) }
+
     plain = unicode.words(written).join(" ")
     if plain.is_empty() or plain.starts_with("#") { continue }
     {
@@ -84,6 +110,33 @@ fn parse_name(text: Str, label: Label) -> Name {
 }
 
 fn ClubList.add(edit self, row: Row, nearest_species: Name?) {
+  proved require if nearest_species is some(species) { @has_species(species) }
+
+  // A line is refused just if an earlier one has one of its names, or it's a form of nothing.
+  claim fails
+    == if row.label is :county {
+      row.names.any(other => (old @counties).has(other.key))
+    } else {
+      row.names.any(other => (old @birds).has(other.key))
+        or (row.label is :form and nearest_species is none)
+    }
+
+  // Each of its names then means the first, and no other name changes its meaning.
+  claim if succeeds {
+    every key: Text {
+      is_on_line = row.names.any(other => other.key == key)
+      is_county = row.label is :county
+      @counties.get(key)
+          == (if is_on_line and is_county { row.names[0] } else { (old @counties).get(key) })
+        and @birds.get(key)
+          == if is_on_line and not is_county {
+            bird_of(row, nearest_species)
+          } else {
+            (old @birds).get(key)
+          }
+    }
+  }
+
   name = row.names[0]
   match row.label {
     :county => define(edit @counties, row.names, name)
@@ -93,6 +146,15 @@ fn ClubList.add(edit self, row: Row, nearest_species: Name?) {
       define(edit @birds, row.names, Bird { name, counts_as: nearest_species })
     }
     :uncounted => define(edit @birds, row.names, Bird { name, counts_as: none })
+  }
+}
+
+spec fn bird_of(row: Row, nearest_species: Name?) -> Bird {
+  name = row.names[0]
+  match row.label {
+    :species => Bird { name, counts_as: name }
+    :form => Bird { name, counts_as: nearest_species }
+    :uncounted | :county => Bird { name, counts_as: none }
   }
 }
 

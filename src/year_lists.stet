@@ -29,6 +29,17 @@ pub fn first_seen(checklists: [Checklist], club: ClubList? = none) -> Map<Tick, 
   // Nothing is listed, dated or credited without a sighting that stands, and that counts.
   claim every tick, first in result { is_backed(checklists, club, tick, first) }
 
+  // A row has only the official names of one of the club's counties and one of its species. Their
+  // keys are the row's, so no species is listed twice.
+  claim if club is some(known) {
+    every tick, first in result {
+      every record in first.records {
+        known.counties.get(tick.county) == record.sighting.county
+          and known.has_species(record.sighting.species)
+      }
+    }
+  }
+
   var firsts = Map<Tick, FirstSeen>()
   for list in checklists {
     for sighting in list.sightings {
