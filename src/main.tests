@@ -777,6 +777,15 @@ test "a form counts as its species, but is retracted by itself" with scenarios {
   })
 }
 
+test "a species may be corrected to one of its forms, or back, with no notice" with scenarios {
+  (first, second) = each(("Dark-eyed Junco", "Oregon Junco"), ("Oregon Junco", "Dark-eyed Junco"))
+  messages = [email(ann, "a", "{kent}{first}, 1"), reply(ann, "b", "a", "{first}, 0\n{second}, 1")]
+  with_tool(() => {
+    expect merged_with_names(our_list, messages, "--checklists")
+      == CommandResult { stdout: "Observer: ann@x.org\nCounty: Kent\n{second}, 1, 2027-05-01\n" }
+  })
+}
+
 test "a county and year with nothing that counts has no table" with scenarios {
   with_tool(() => {
     expect merged_with_names(our_list, [email(ann, "a", "{kent}Gull sp., 12")]) == CommandResult {}
