@@ -14,12 +14,34 @@ Build it with `stet build`, and then:
 
 It saves nothing, so give it the whole inbox each time, in one file or several, or on standard input. `--checklists` prints each checklist as it stands after corrections, in place of the year lists.
 
-Messages and lines that couldn't be used as written are reported on standard error. The exit code is then 1, and the lists have everything else. It's 2 for a wrong option or an inbox that can't be read, and 3 if output was lost.
+Messages and lines that couldn't be used as written are reported on standard error. The exit code is then 1, and the lists have everything else. It's 2 for a wrong option, an inbox that can't be read or a bad `--names` file, and 3 if output was lost.
 
 Some lines are counted and still reported in that way, so that you can ask the observer:
 
 - **moved:** the line replaced a sighting, and took another county or date from a heading, as next week's list does if it's sent as a reply. The notice gives the old county and date. There's none if a 0 in the same message retracts that sighting.
 - **again:** a 0 retracted a sighting, and this line of the same message lists that species for the same county and date, as the old checklist does if it's attached. The bird stays.
+
+## The club's own list
+With `--names FILE`, only the counties and species in that file count. It's UTF-8 text, and may be saved on Windows.
+
+    # Our list
+    County: Kent, Knet
+    Species: Gray Catbird, Grey Catbird, GRCA
+    Species: Dark-eyed Junco
+    Form: Slate-colored Junco, SCJU
+    Form: Oregon Junco
+    Uncounted: Gull sp.
+
+Each line has one of those four labels, in any case, and then names separated by commas. Blank lines and lines that begin with `#` are skipped. Names are written and compared as in a checklist.
+
+- **A line's first name is the official one,** which the lists print and are ordered by. The rest mean the same everywhere, in old mail too, so `GRCA, 0` retracts a Grey Catbird.
+- **A Form** counts on a year list as the nearest Species above it. In corrections and with `--checklists` it's a bird of its own, so `Dark-eyed Junco, 0` leaves both forms.
+- **Uncounted** birds stay on their checklists, but are on no year list and aren't reported.
+- **An unknown bird or county** keeps its sightings off the year lists, though they stay on their checklist. Add the name to the file, or have the observer correct it. Until then that checklist gets one notice for the name, after the other notices, and the exit code is 1:
+
+      birdlist: checklist from ann@x.org: unknown bird "Bleu Jay", earliest date 2027-05-01: not counted, since it isn't in the club's list
+
+A file is bad if it can't be read, isn't UTF-8, or lacks a County or a Species line. It's also bad if it has any other kind of line, a name that's empty or not allowed, a Form with no Species above it, or one name on two lines, and then the message gives the first line at fault. A county and a bird may share a name.
 
 ## For observers
 Put a checklist in the message, or attach it as a text file. Leave a blank line between it and anything else that you write.
@@ -54,7 +76,8 @@ No rule can recognize every copy. One that starts in any other way, as in anothe
 - The first From line starts a copy, even if it's the observer's own `From: my yard`, just above a copied header. Their lines below it are lost.
 - "Forwarded Message" starts no copy, so the birds below it can be credited to whoever forwards them.
 - Plain text is preferred to HTML, so a line that's struck out only in the HTML is counted.
-- Names aren't checked against any list, so a misspelling is another species or county, and "Love, x" is a bird.
+- Without `--names`, a misspelling is another species or county, and "Love, x" is a bird. With it, "Love, x" is an unknown bird, but is still a species line, so a reply that has it doesn't move the whole checklist.
+- Copies are taken off before names are looked up. So a species line can be taken for the start of one if its name begins with "-- Original message", or with "On " just above a "wrote:" line, even if that name is in the club's list.
 - The sender is whoever the From header names, and the tool can't tell if that's forged. Mail has to come straight from the observers, and not through a mailing list that rewrites From. Its members would be one observer, and could retract each other's birds.
 - A Content-Length header is trusted, so a false one can hide the next message. Compact a folder before you export it, or messages that are marked as deleted still count.
 - A message has no limit on its size, so crafted mail can slow a run until it's removed.
@@ -78,7 +101,14 @@ No rule can recognize every copy. One that starts in any other way, as in anothe
 - Every species, count, date and county on a checklist was written in some message from that observer's address.
 - A line with a count, a county and a date, in a message with a sender and a Message-ID, still stands, unless a later correction of that checklist names its species or has headings and no species lines.
 - What a zero retracted is still gone, unless that message or a later correction of that checklist lists it again, or has headings and no species lines. This holds wherever the reply is in the inbox, unless it's part of a circle.
-- A species is on a county's year list exactly when it has a sighting there, in that year, that still stands. Its date is the earliest of those, and the observers of that day, and no others, are credited.
+- A species is on a county's year list exactly when it has a sighting there, in that year, that still stands. Its date is the earliest of those, and the observers of that day, and no others, are credited. With `--names`, that's of the sightings that count, as below.
+
+**With the club's list**
+- Once a line of the file has been split into a label and names, each of its names means the first, and no other name changes its meaning. It's refused just if an earlier line has one of those names, among the counties or among the birds, or it's a Form and no species was found for it.
+- When a message's names are looked up, each known bird and county gets its official name, and nothing else changes. The rules above are about the messages after that, with a form as a species of its own in corrections.
+- A sighting counts exactly when its county is in the list and its bird is a species or a form there, and a form counts as its species. A year list has only official names of counties and species, each species once.
+- A sighting that stands has its species on its year list, or has an unknown name to report, or is of an Uncounted bird.
+- A checklist has just one thing to report for each unknown bird or county that has a sighting on it, with the earliest date of those, and none for any other name.
 
 **Lines**
 - Any species line, written back, parses to the same species, count and date.
@@ -88,12 +118,14 @@ The proofs start from messages that have been read, and end before anything is p
 
 - reading the mbox, headers, bodies and attachments, and leaving out a copy of an old message
 - finding the lines in a message and what each one says, and deciding that two spellings are one name
+- reading the club's list: splitting its lines, passing each one on, finding the species above a form, which line is at fault, and that it has a county and a species
+- that every message has its names looked up, and that writing another name from the same line then leaves the year lists the same
 - that just one message of a circle, its earliest, goes ahead of its parent, and that putting messages in order ends
 - that a zero or a move that changes nothing is reported
 - which line a "moved" or "again" notice names, and that no other line gets one
 - the order of a checklist's lines, and how often a repeated one appears
 - that the command passes the inbox to the merge and its result to the year lists, and all that it prints, including the notices and exit codes
 
-Two tests compare the whole program with a plain model on generated inboxes, with resends, copies, lines that inherit a county or date, moves and their notices. Scripts run a million sightings and a thread of 50,000 corrections through it.
+Four tests compare the whole program with a plain model on generated inboxes, with resends, copies, lines that inherit a county or date, moves and their notices. Two of them have a club list, and mix the names of its lines. Scripts run a million sightings, a list of 20,000 names and a thread of 50,000 corrections through it.
 
 A few things that only a bug could break are checked as it runs, and would stop it, such as that a message that's still waiting has a parent, and that a circle isn't empty.
