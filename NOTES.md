@@ -1,7 +1,7 @@
 # Notes
 
 ## Open questions about the spec
-None.
+- Should the club's list refuse a name that begins with "On " or "-- Original message"? A line with one can be taken for the start of a copy (README.md, Limits), which is an exception to rule 14. For now such names are allowed, as in a checklist, and rule 7 comes first.
 
 ## Rules that must always hold
 1. Sending a message again changes nothing: of the messages that share a Message-ID, only the first is read.
