@@ -1,7 +1,7 @@
 # Notes
 
 ## Open questions about the spec
-- Should the club's list refuse a name that begins with "On " or "-- Original message"? A line with one can be taken for the start of a copy (README.md, Limits), which is an exception to rule 14. For now such names are allowed, as in a checklist, and rule 7 comes first.
+- Is a resend always from the same address? The ticket on resends doesn't say so. For now it is, since two members who go out together may send the same list, and rules 2 and 4 give each their own sightings and credit.
 
 ## Rules that must always hold
 1. Sending a message again changes nothing: of the messages that share a Message-ID, only the first is read.
@@ -20,17 +20,21 @@ With `--names`, rules 4 and 5 are about the file's counties and species, and a f
 
 12. A year list has only the file's counties and species, each species once, dated by its earliest unretracted sighting under any of its names or forms.
 13. An unretracted sighting is never left out without a notice, unless the file calls it Uncounted.
-14. Writing another name from the same line of the file never changes a year list.
+14. Writing another name from the same line of the file never changes a year list. Rule 7 comes first, where a name looks like the start of a copy.
+
+With or without `--names`, these hold of a resend that has a new Message-ID, or none:
+
+15. Sending my checklist again, as a new message, never brings back a bird that I retracted from it.
+16. My correction has the same effect whether I reply to my checklist or to my resend of it.
 
 ## Other rules
 **Reading mail**
 - Nothing is kept between runs. The inbox is the record, and each run works the lists out from all of it.
-- A resend with a new Message-ID is a second checklist. A mistake in both has to be corrected in both.
-- A message with no Message-ID counts each time it appears, and can't be corrected.
+- A checklist with no Message-ID can only be corrected by replying to a resend that has one.
 - The first copy of a Message-ID is the one that comes first in the files, even if it's damaged.
 - A message has to name exactly one sender. Addresses are compared without regard to case.
 - A reply's parent is its In-Reply-To, or if it has none, the last of its References.
-- Messages take effect in the order of their Date headers, with undated ones last, and a reply always after its parent.
+- Messages take effect in the order of their Date headers, with undated ones last, and a reply always after its parent. Resends are an exception, as below.
 - Replies that go round in a circle, as a message that refers to itself does, come after all other mail. The circle's earliest message can't wait for its parent, but every other reply still does.
 - An attachment is read if it's plain text or CSV, by its type or its name. Any other is reported, apart from pictures, sound, video and digital signatures. A message that's forwarded as an attachment isn't read.
 - If a body comes in several parts, as it does around a picture, a heading, a signature or a copy runs on through the later ones. A part with a file name is an attachment, unless it's the only text that's shown.
@@ -45,6 +49,12 @@ With `--names`, rules 4 and 5 are about the file's counties and species, and a f
 - Any other line is reported if it has a digit or shares a paragraph with checklist lines, and is otherwise taken for prose. A message with no checklist is reported once.
 - Names have no digits, commas or colons. Case, spaces, hyphens, apostrophes, full stops and a final "County" don't matter.
 
+**Resends with a new Message-ID**
+- A message that would start a checklist is a resend if it has sightings, and just the same ones as the message that started an earlier checklist from that address.
+- A line with a count of 0, or one that's refused, isn't a sighting, so it makes no difference to that. Nor does a heading with no line below it.
+- A resend takes effect directly after the message that it repeats, whatever its own date, so that a reply to it waits no longer than a reply to that message (rule 16).
+- A resend gets the notices that it would get as a new checklist, apart from the "unknown" ones. So one that replies to someone else's message is still reported as retracting nothing.
+
 **Copies of old messages**
 - A message is a reply if it has In-Reply-To or References, even one that names no Message-ID.
 - A From line starts a copy if a Subject line is among the next 11. A line of underscores directly above it is part of the copy.
@@ -54,7 +64,7 @@ With `--names`, rules 4 and 5 are about the file's counties and species, and a f
 **Corrections**
 - A correction replaces only the species that it names, and a count of 0 retracts one.
 - A correction's lines become part of the checklist, so a reply to one's own correction is a reply to the checklist.
-- A reply that isn't to the sender's own checklist retracts nothing. If it has its own county and date, it counts as a new checklist from its sender.
+- A reply that isn't to the sender's own checklist retracts nothing. If it has its own county and date, it counts as a new checklist from its sender, or as a resend.
 - A corrected line keeps the county and date that it doesn't give. An added species takes the checklist's, if it has just one of each. Otherwise the line is refused.
 - A checklist's counties and dates, for that purpose, are those of its sightings and of the latest headings of each kind that were sent for it, even in a correction that changed nothing.
 - If a checklist has a species on several dates or in several counties, a line replaces only the sightings that agree with the date and county it gives. If none does, it's added and reported.
