@@ -8,14 +8,17 @@ import ./mail { Message }
 import ./names { Name }
 import ./problems { Problem }
 
-// `positions` gives the checklist that each Message-ID began or corrected. `history` is the
-// messages so far, and only claims can read it.
+// `positions` gives the checklist that each Message-ID began, resent or corrected, and `originals`
+// the one that each group of messages began. `history` is the messages so far, and only claims can
+// read it.
 pub type Ledger {
   pub readonly checklists: List<Checklist>,
   positions: Map<Text, Size>,
+  originals: Map<Size, Size>,
   pub readonly history: ProofOnly<List<Message>>,
 }
   claim every _, at in @positions { at < @checklists.size }
+  claim every _, at in @originals { at < @checklists.size }
 
   // No Message-ID takes effect twice, and each leads to a checklist of its sender's.
   claim inbox.has_no_resends(@history)
@@ -32,11 +35,12 @@ pub type Ledger {
   claim every list in @checklists { is_backed(list, @history) }
 
 pub fn Ledger.new() -> Ledger {
-  Ledger { checklists: [], positions: Map(), history: proof_only([]) }
+  Ledger { checklists: [], positions: Map(), originals: Map(), history: proof_only([]) }
 }
 
-// Takes a message as a correction or as a new checklist, and returns all that's wrong with it.
-pub fn Ledger.receive(edit self, message: Message) -> List<Problem> {
+// Takes a message as a correction, a resend or a new checklist, and returns all that's wrong with
+// it. `group` is its number from `resends.groups_of`.
+pub fn Ledger.receive(edit self, message: Message, group: Size) -> List<Problem> {
   proved require message.id is none or every seen in @history { seen.id != message.id }
   claim @history == old @history + [message]
 
@@ -86,12 +90,22 @@ pub fn Ledger.receive(edit self, message: Message) -> List<Problem> {
   }
 
   corrected = @corrected_by(message, sender)
+  resent = if corrected is none { @originals.get(group) } else { none }
   @history = proof_only(@history + [message])
-  at = corrected else @checklists.size
-  if corrected is none { @checklists.push(Checklist(sender)) }
+  at = corrected else resent else @checklists.size
+  if at == @checklists.size {
+    @checklists.push(Checklist(sender))
+    @originals[group] = at
+  }
+
   if message.id is some(id) { @positions[id] = at }
 
-  var found = @checklists[at].apply(message.content)
+  // A resend is only read for its problems, which are those that it would have as a new checklist.
+  var found = if resent is none {
+    @checklists[at].apply(message.content)
+  } else {
+    Checklist(sender).applied(message.content).1
+  }
 
   // Earlier replies still lead where they did, unless this is a parent that came late.
   spec start = old self

@@ -865,6 +865,172 @@ test "--checklists has every sighting, under its line's official name if it has 
   })
 }
 
+fn on_day(day: Int) -> Text { "Date: {day} May 2027 18:00 +0000\n" }
+
+const jay_and_owl: Str = "County: Kent\nDate: 2027-05-01\nBlue Jay, 3\nOwl, 1"
+const only_jay: Str = "Kent 2027: 1 species\n2027-05-01  Blue Jay  Ann Lee\n"
+const anns_jay: Str = "Observer: ann@x.org\nCounty: Kent\nBlue Jay, 3, 2027-05-01\n"
+const anns_jay_and_owl: Str = "{anns_jay}Owl, 1, 2027-05-01\n"
+
+test "a retraction holds whether it replies to a checklist or to its resend" with scenarios {
+  messages = [
+    email(ann, "a", jay_and_owl),
+    email(ann, "b", jay_and_owl),
+    reply(ann, "c", each("a", "b"), "Owl, 0"),
+  ]
+
+  with_tool(() => {
+    expect merged(messages) == CommandResult { stdout: only_jay }
+  })
+}
+
+test "a resend changes nothing on a checklist that's been corrected and moved" with scenarios {
+  messages = [
+    email(ann, "a", jay_and_owl),
+    reply(ann, "b", "a", "Owl, 0"),
+    reply(ann, "c", "a", "Date: 2027-04-30"),
+    email(ann, each("d", ""), jay_and_owl),
+  ]
+
+  with_tool(() => {
+    expect merged(messages, "--checklists")
+      == CommandResult { stdout: "Observer: ann@x.org\nCounty: Kent\nBlue Jay, 3, 2027-04-30\n" }
+  })
+}
+
+test "a checklist with no Message-ID is corrected through its resend, however that's written"
+    with scenarios {
+  again = "Did you get this?\n\nCounty: kent county\n"
+    + "owl, 1, 2027-05-01\nblue jay, 3, 2027-05-01\nowl, 1, 2027-05-01"
+  attached = "--b\n\nHello\n--b\nContent-Disposition: attachment; filename=a.txt\n\n{again}\n--b--"
+  (body, headers) =
+    each((again, "Subject: Again\n"), (attached, "Content-Type: multipart/mixed; boundary=b\n"))
+  messages = [
+    email(ann, "b", body, on_day(2) + headers),
+    email(ann, "", jay_and_owl, on_day(1)),
+    reply(ann, "c", "b", "Owl, 2", on_day(3)),
+  ]
+
+  with_tool(() => {
+    expect merged(messages, "--checklists")
+      == CommandResult { stdout: "{anns_jay}Owl, 2, 2027-05-01\n" }
+  })
+}
+
+test "a message with a different count starts its own checklist" with scenarios {
+  messages = [
+    email(ann, "a", jay_and_owl),
+    email(ann, "b", "{kent}Blue Jay, 4\nOwl, 1"),
+    reply(ann, "c", "b", "Owl, 0"),
+  ]
+
+  with_tool(() => {
+    expect merged(messages, "--checklists") == CommandResult {
+      stdout: "{anns_jay_and_owl}\nObserver: ann@x.org\nCounty: Kent\nBlue Jay, 4, 2027-05-01\n",
+    }
+  })
+}
+
+test "a correction that repeats the whole list brings a bird back" with scenarios {
+  messages = [
+    email(ann, "a", jay_and_owl),
+    email(ann, "b", jay_and_owl),
+    reply(ann, "c", "a", "Owl, 0"),
+    reply(ann, "d", each("a", "b"), jay_and_owl),
+  ]
+
+  with_tool(() => {
+    expect merged(messages, "--checklists") == CommandResult { stdout: anns_jay_and_owl }
+  })
+}
+
+test "a message that repeats only a correction starts its own checklist" with scenarios {
+  corrected = "{kent}Blue Jay, 3"
+  messages = [
+    email(ann, "a", jay_and_owl),
+    reply(ann, "b", "a", corrected),
+    email(ann, "c", corrected),
+  ]
+  with_tool(() => {
+    expect merged(messages, "--checklists").stdout.count("Observer") == 2
+  })
+}
+
+test "what can't be used in a resend is reported, and retracts nothing" with scenarios {
+  messages = [
+    email(ann, "a", jay_and_owl),
+    reply(ann, "b", "lost", "{jay_and_owl}\nWren 2\nOwl, 0"),
+  ]
+
+  with_tool(() => {
+    expect merged(messages, "--checklists") == CommandResult {
+      exit_code: 1,
+      stdout: anns_jay_and_owl,
+      stderr: """
+        birdlist: inbox: message 2 from ann@x.org: "In-Reply-To: <lost>": retracts nothing, since it isn't a reply to a checklist of the sender's
+        birdlist: inbox: message 2 from ann@x.org: "Wren 2": not counted, since it isn't like "Blue Jay, 3" or "Blue Jay, 3, 2027-05-01"
+        birdlist: inbox: message 2 from ann@x.org: "Owl, 0": ignored, since there's no such sighting to retract
+
+        """,
+    }
+  })
+}
+
+test "two observers who send the same list each have their own" with scenarios {
+  messages = [
+    email(ann, "a", jay_and_owl),
+    email(bob, "b", jay_and_owl),
+    reply(bob, "c", "b", "Owl, 0"),
+  ]
+  with_tool(() => {
+    expect merged(messages) == CommandResult {
+      stdout: "Kent 2027: 2 species\n2027-05-01  Blue Jay  Ann Lee; Bob\n2027-05-01  Owl       Ann Lee\n",
+    }
+  })
+}
+
+test "a resend may use other names, and adds no \"unknown\" notice" with scenarios {
+  lists: List<Text> = [
+    email(ann, "a", "{kent}Gray Catbird, 2\nBleu Jay, 1"),
+    email(ann, "b", "{knet}GRCA, 2\nBleu Jay, 1"),
+  ]
+
+  stdout = "Kent 2027: 1 species\n2027-05-01  Gray Catbird  Ann Lee\n"
+  with_tool(() => {
+    expect merged_with_names(our_list, lists) == CommandResult {
+      exit_code: 1,
+      stdout,
+      stderr: unknown("ann", "bird \"Bleu Jay\"", "2027-05-01"),
+    }
+
+    expect merged_with_names(our_list, lists + [reply(ann, "c", "b", "Bleu Jay, 0")])
+      == CommandResult { stdout }
+  })
+}
+
+test "a form isn't a resend of its species" with scenarios {
+  messages = [
+    email(ann, "a", "{kent}Dark-eyed Junco, 1"),
+    email(ann, "b", "{kent}Oregon Junco, 1"),
+    email(ann, "c", "{kent}Oregon Junco, 1"),
+  ]
+
+  with_tool(() => {
+    expect merged_with_names(our_list, messages, "--checklists") == CommandResult {
+      stdout: """
+        Observer: ann@x.org
+        County: Kent
+        Dark-eyed Junco, 1, 2027-05-01
+
+        Observer: ann@x.org
+        County: Kent
+        Oregon Junco, 1, 2027-05-01
+
+        """,
+    }
+  })
+}
+
 // The model has few of each thing, so that messages often overlap. Each is in its printed order.
 type Who = ann | bob
 type Place = kent | york
@@ -929,7 +1095,15 @@ fn Body.text(self) -> Text { @rows().map(row => "{row.text()}\n").join("") }
 
 // `parent` and `resent` choose among the letters so far. A resend reuses that letter's Message-ID.
 // `copied` is sent as an unmarked copy of an old message, so the model takes no notice of it.
-data Letter { who: Who, parent: u8? = none, resent: u8? = none, body: Body, copied: Body? = none }
+// `repeated` chooses an earlier letter too, whose body is sent in place of this one's.
+data Letter {
+  who: Who,
+  parent: u8? = none,
+  resent: u8? = none,
+  repeated: u8? = none,
+  body: Body,
+  copied: Body? = none,
+}
 
 fn letter_text(letter: Letter, id: Int, parent: Int?) -> Text {
   var body = letter.body.text(), headers = "Date: 1 Jun {2000 + id} 09:00 +0000\n"
@@ -1046,6 +1220,10 @@ fn Sheet.apply(edit self, rows: [Row]) -> List<Text> {
   warnings_for(effects)
 }
 
+fn Sheet.repeats(self, earlier: Sheet) -> Bool {
+  @who == earlier.who and not @lines.is_empty() and Set.of(@lines) == Set.of(earlier.lines)
+}
+
 fn model_checklists(sheets: [Sheet]) -> Text {
   var texts = List<Text>()
   for sheet in sheets.filter(sheet => not sheet.lines.is_empty()) {
@@ -1095,25 +1273,40 @@ fn model_year_lists(sheets: [Sheet]) -> Text {
 // come of them.
 fn modeled(letters: [Letter], is_newest_first: Bool) -> (List<Text>, List<Sheet>, List<Text>) {
   var originals = List<Text>(), resends = List<Text>(), warnings = List<Text>()
-  var sheets = List<Sheet>(), sheet_of = List<Size>()
-  for letter in letters {
+  var sheets = List<Sheet>(), sheet_of = List<Size>(), as_started = List<Sheet>()
+  var bodies = List<Body>()
+  for drawn in letters {
     sent = originals.size
+    body = if drawn.repeated is some(n) and n % 3 == 0 and sent > 0 {
+      copy bodies[Int(n) / 3 % sent]
+    } else {
+      drawn.body
+    }
+
+    letter = Letter { ..drawn, body }
     parent = if sent == 0 { none } else { letter.parent.map(n => Int(n) % sent) }
     if letter.resent is some(n) and n % 3 == 0 and sent > 0 {
       resends.push(letter_text(letter, Int(n) / 3 % sent, parent))
       continue
     }
 
+    originals.push(letter_text(letter, sent, parent))
+    bodies.push(body)
+    var alone = Sheet { who: letter.who }
+    _ = alone.apply(body.rows())
     if parent is some(at) and sheets[sheet_of[at]].who == letter.who {
       sheet_of.push(sheet_of[at])
+    } else if as_started.find_where(earlier => alone.repeats(earlier)) is some(at) {
+      sheet_of.push(at)
+      continue
     } else {
       sheet_of.push(sheets.size)
       sheets.push(Sheet { who: letter.who })
+      as_started.push(alone)
     }
 
-    own = sheets[sheet_of[sent]].apply(letter.body.rows())
+    own = sheets[sheet_of[sent]].apply(body.rows())
     warnings = if is_newest_first { own + warnings } else { warnings + own }
-    originals.push(letter_text(letter, sent, parent))
   }
 
   if is_newest_first { originals.reverse() }

@@ -4,6 +4,7 @@ import ./ledger { Ledger }
 import ./mail { Message }
 import ./order
 import ./report
+import ./resends
 
 // Returns the corrected checklists, and a notice for each problem, in the inbox's order.
 pub fn of(received: Inbox) -> (Ledger, List<Text>) {
@@ -16,12 +17,13 @@ pub fn of(received: Inbox) -> (Ledger, List<Text>) {
   }
 
   var book = Ledger(), notices = List.filled(received.messages.size, List<Text>())
+  groups = resends.groups_of(received.messages)
   positions = order.of(received.messages)
   for step, at in positions {
     invariant book.history == positions[..step].map(done => received.messages[done])
 
     message = received.messages[at]
-    notices[at] = book.receive(message).map(problem => report.notice(message, problem))
+    notices[at] = book.receive(message, groups[at]).map(problem => report.notice(message, problem))
   }
 
   (book, notices.flat_map(lines => lines))
