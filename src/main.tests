@@ -1031,6 +1031,32 @@ test "a form isn't a resend of its species" with scenarios {
   })
 }
 
+test "a reply doesn't wait for whichever copy of its checklist is dated later" with scenarios {
+  (first, second) = each((on_day(1), on_day(9)), (on_day(1), ""), ("", on_day(2)))
+  messages = [
+    email(ann, "a", jay_and_owl, first),
+    email(ann, "b", jay_and_owl, second),
+    reply(ann, "c", each("a", "b"), "Owl, 2", on_day(3)),
+    reply(ann, "d", each("a", "b"), "Owl, 0", on_day(4)),
+  ]
+
+  with_tool(() => {
+    expect merged(messages) == CommandResult { stdout: only_jay }
+  })
+}
+
+test "nor for a resend that refers to itself, or to someone else's later message" with scenarios {
+  messages = [
+    email(ann, "a", jay_and_owl, on_day(1)),
+    reply(ann, "b", each("b", "e"), jay_and_owl, on_day(2)),
+    reply(ann, "c", "b", "Owl, 2", on_day(3)),
+    reply(ann, "d", "a", "Owl, 0", on_day(4)),
+    email(bob, "e", "Any owls?", on_day(9)),
+  ]
+
+  with_tool(() => { expect merged(messages).stdout == only_jay })
+}
+
 // The model has few of each thing, so that messages often overlap. Each is in its printed order.
 type Who = ann | bob
 type Place = kent | york
@@ -1458,6 +1484,44 @@ test "one checklist and its corrections match the model with a club list" (
   choices: u64,
 ) with scenarios {
   expect_as_modeled_with_names(thread_of(first, corrections), club, choices)
+}
+
+// The day on which a message was sent. With so few, many tie, and many replies predate their
+// parents.
+type Sent = Int where 1 <= it <= 4
+
+fn dated(sent: Sent?) -> Text {
+  if sent is some(day) { on_day(day) } else { "" }
+}
+
+// `parent` chooses among the checklist and the corrections so far.
+data Fix { body: Body, sent: Sent?, parent: u8?, is_to_resend: Bool }
+
+// The checklist's date and its resend's may be in any order, and so may all the others.
+test "a resend changes nothing, whichever copy each correction replies to" (
+  first: (Place, Day, Amount),
+  dates: (Sent?, Sent?),
+  fixes: List<Fix>,
+  position: u8,
+) with scenarios {
+  body = Body.one_outing(first.0, first.1, first.2).text()
+  var plain: List<Text> = [email(ann, "list", body, dated(dates.0))], mixed = copy plain
+  for at, fix in fixes {
+    parent = if fix.parent is some(n) and n % 2 == 0 and at > 0 {
+      "{Int(n) / 2 % at}"
+    } else {
+      "list"
+    }
+
+    other = if parent == "list" and fix.is_to_resend { "again" } else { copy parent }
+    plain.push(reply(ann, "{at}", parent, fix.body.text(), dated(fix.sent)))
+    mixed.push(reply(ann, "{at}", other, fix.body.text(), dated(fix.sent)))
+  }
+
+  mixed.insert(Int(position) % (mixed.size + 1), email(ann, "again", body, dated(dates.1)))
+  with_tool(() => {
+    expect merged(mixed, "--checklists").stdout == merged(plain, "--checklists").stdout
+  })
 }
 
 const varied: Str = """

@@ -9,16 +9,17 @@ import ./resends
 // Returns the corrected checklists, and a notice for each problem, in the inbox's order.
 pub fn of(received: Inbox) -> (Ledger, List<Text>) {
   // The ledger gets every message once, in order, so its own claims are about the whole inbox.
-  claim result.0.history == order.of(received.messages).map(at => received.messages[at])
+  claim result.0.history == order.of(received.messages, resends.groups_of(received.messages))
+    .map(at => received.messages[at])
 
   // Every reply to its sender's own checklist has taken effect on it, wherever it is in the inbox.
-  claim every step, at in order.of(received.messages) {
+  claim every step, at in order.of(received.messages, resends.groups_of(received.messages)) {
     result.0.has_taken_effect(step) or order.is_in_circle(received.messages, at)
   }
 
   var book = Ledger(), notices = List.filled(received.messages.size, List<Text>())
   groups = resends.groups_of(received.messages)
-  positions = order.of(received.messages)
+  positions = order.of(received.messages, groups)
   for step, at in positions {
     invariant book.history == positions[..step].map(done => received.messages[done])
 

@@ -16,9 +16,10 @@ fn turn_of(messages: [Message], at: Size) -> Turn {
 }
 
 // Returns each position in `messages` once. They go by the time they were sent, except that a reply
-// waits for the message that it answers.
-pub fn of(messages: [Message]) -> List<Size> {
-  proved require inbox.has_no_resends(messages)
+// waits for the message that it answers. A resend goes directly after the message that it repeats,
+// so that replies to either wait equally long. `groups` is from `resends.groups_of`.
+pub fn of(messages: [Message], groups: [Size]) -> List<Size> {
+  proved require inbox.has_no_resends(messages) and groups.size == messages.size
 
   // Each message comes once.
   claim every at in result { at < messages.size }
@@ -61,6 +62,11 @@ pub fn of(messages: [Message]) -> List<Size> {
 
   var unchecked = List.filled_by(messages.size, at => turn_of(messages, at)).sorted().reversed()
   var order = List<Size>(), is_placed = List.filled(messages.size, false)
+  var unplaced = List
+    .filled_by(messages.size, at => Size(at))
+    .filter(at => is_no_correction(messages, parents, at))
+    .group_by(at => groups[at])
+  var resends = List<Size>()
   loop {
     invariant is_placed.size == messages.size
     invariant every at in order { at < messages.size }
@@ -79,7 +85,9 @@ pub fn of(messages: [Message]) -> List<Size> {
     invariant follows_parents(messages, order)
     invariant goes_by_time(messages, order)
 
-    at = if ready.pop((a, b) => a < b) is some(turn) {
+    at = if resends.pop() is some(resend) {
+      resend
+    } else if ready.pop((a, b) => a < b) is some(turn) {
       turn.at
     } else {
       // Whatever is left leads back to a circle of replies, so one of those can't wait.
@@ -104,6 +112,10 @@ pub fn of(messages: [Message]) -> List<Size> {
 
     is_placed[at] = true
     order.push(at)
+    if is_no_correction(messages, parents, at) and unplaced.swap_remove(groups[at]) is some(group) {
+      resends = group
+    }
+
     for done, reply in replies[at] {
       invariant are_all_free(ready, messages, parents, is_placed)
 
@@ -119,6 +131,12 @@ pub fn of(messages: [Message]) -> List<Size> {
   }
 
   order
+}
+
+// Whether the message answers no other message from its own sender.
+fn is_no_correction(messages: [Message], parents: [Size?], at: Size) -> Bool {
+  parent = parents[at] else return true
+  parent == at or messages[parent].sender?.address != messages[at].sender?.address
 }
 
 // The position of the message that each one answers, if that's in the inbox.

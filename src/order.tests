@@ -1,3 +1,4 @@
+import ./resends
 import ./submission
 
 type Few = Int where 0 <= it < 6
@@ -5,8 +6,9 @@ type Few = Int where 0 <= it < 6
 // A message whose Message-ID is its position.
 data Stub { parent: Few? = none, second: Few? = none }
 
-fn order_of(stubs: [Stub]) -> List<Size> {
-  of(List.filled_by(stubs.size, at => Message {
+// With no `groups`, each message is in one of its own.
+fn order_of(stubs: [Stub], groups: List<Size>? = none) -> List<Size> {
+  messages = List.filled_by(stubs.size, at => Message {
     origin: mail.Origin { file: "inbox", number: at + 1 },
     id: "{at}",
     reply_to: stubs[at].parent.map(parent => "{parent}"),
@@ -14,7 +16,9 @@ fn order_of(stubs: [Stub]) -> List<Size> {
     sender: none,
     subject: "",
     content: submission.Submission {},
-  }))
+  })
+
+  of(messages, groups else resends.groups_of(messages))
 }
 
 test "messages go by time, with ties in the inbox's order and undated ones last" {
@@ -46,6 +50,11 @@ test "a circle starts at its earliest message, and the replies to it wait" {
     Stub { parent: 1, second: 1 },
   ]
   expect order_of(stubs) == [3, 2, 1, 0]
+}
+
+test "a resend follows the message that it repeats, but a correction keeps its turn" {
+  stubs = [Stub {}, Stub { second: 1 }, Stub { second: 2 }, Stub { parent: 1, second: 3 }]
+  expect order_of(stubs, [0, 0, 2, 0]) == [1, 0, 2, 3]
 }
 
 test "each message takes effect once" (stubs: List<Stub>) {
