@@ -1,6 +1,7 @@
 #!/bin/sh
 # Runs the built program on decades of a busy club's mail: 20,000 checklists of 50 species, each
-# sent twice. Every checklist has a rarity too, which a reply that comes before it retracts.
+# sent twice. Every checklist has a rarity too, which a reply that comes before it retracts. Its
+# count keeps the checklists from being resends of each other.
 set -eu
 
 awk 'function header(id, n) {
@@ -13,7 +14,8 @@ BEGIN {
     printf "In-Reply-To: <list%d>\n\nDodo, 0\n\n", n
     for (copy = 0; copy < 2; copy++) {
       header("list", n)
-      printf "\nCounty: %s\nDate: 2027-05-%02d\nDodo, 1\n", word(n % 10), 28 - int(n / 10) % 28
+      printf "\nCounty: %s\nDate: 2027-05-%02d\n", word(n % 10), 28 - int(n / 10) % 28
+      printf "Dodo, %d\n", n + 1
       for (s = 0; s < 50; s++) printf "Warbler %s, %d\n", word(s), s + 1
       print ""
     }

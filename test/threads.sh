@@ -12,7 +12,7 @@ BEGIN {
   send("fix0", "fix0", "County: Kent\nJay, X, 2027-05-01")
   for (n = 0; n < 25000; n++) {
     send("undo" n, "list" n, "Dodo, 0")
-    send("list" n, "list" n, "County: Kent\nDodo, 1, 2027-05-01")
+    send("list" n, "list" n, "County: Kent\nDodo, " (n + 1) ", 2027-05-01")
   }
 }' > inbox
 
