@@ -9,11 +9,11 @@ import ./resends
 // Returns the corrected checklists, and a notice for each problem, in the inbox's order.
 pub fn of(received: Inbox) -> (Ledger, List<Text>) {
   // The ledger gets every message once, in order, so its own claims are about the whole inbox.
-  claim result.0.history == order.of(received.messages, resends.groups_of(received.messages))
-    .map(at => received.messages[at])
+  spec turns = order.of(received.messages, resends.groups_of(received.messages))
+  claim result.0.history == turns.map(at => received.messages[at])
 
   // Every reply to its sender's own checklist has taken effect on it, wherever it is in the inbox.
-  claim every step, at in order.of(received.messages, resends.groups_of(received.messages)) {
+  claim every step, at in turns {
     result.0.has_taken_effect(step) or order.is_in_circle(received.messages, at)
   }
 
@@ -22,9 +22,32 @@ pub fn of(received: Inbox) -> (Ledger, List<Text>) {
   positions = order.of(received.messages, groups)
   for step, at in positions {
     invariant book.history == positions[..step].map(done => received.messages[done])
+    invariant book.groups == positions[..step].map(done => groups[done])
 
     message = received.messages[at]
     notices[at] = book.receive(message, groups[at]).map(problem => report.notice(message, problem))
+  }
+
+  // Only a resend or a circle goes ahead of its parent, and a resend's parent isn't its sender's.
+  prove every step, at in positions {
+    if ledger.is_early(book.history, step) {
+      any later in step..positions.size {
+        order.is_reply(received.messages, at, positions[later])
+          and received.messages[positions[later]].sender?.address
+            == received.messages[at].sender?.address
+          and not positions[..step].has(positions[later])
+      }
+    }
+  }
+
+  prove every at in 0..received.messages.size {
+    if order.is_reply(received.messages, at, at) { order.is_in_circle(received.messages, at) }
+  } by {
+    order.self_reply_is_circle(received.messages, at)
+  }
+
+  prove every step, at in positions {
+    if ledger.is_early(book.history, step) { order.is_in_circle(received.messages, at) }
   }
 
   (book, notices.flat_map(lines => lines))

@@ -26,11 +26,14 @@ pub fn of(messages: [Message], groups: [Size]) -> List<Size> {
   claim every at in 0..messages.size { result.has(at) }
   claim result.all_distinct(at => at)
 
-  // A reply comes after its parent, unless it's part of a circle of replies.
-  claim follows_parents(messages, result)
+  // A reply comes after its parent, unless it's part of a circle of replies or is a resend.
+  claim follows_parents(messages, groups, result)
 
-  // A message only comes after one that was sent later if it was still waiting for its parent.
-  claim goes_by_time(messages, result)
+  // Resends apart, a message only comes after a later one if it was still waiting for its parent.
+  claim goes_by_time(messages, groups, result)
+
+  // No correction can take effect after a checklist but before one of its resends.
+  claim keeps_resends_together(messages, groups, result)
 
   parents = parents_of(messages)
   var ready = Heap<Turn>(), replies = List.filled(messages.size, List<Size>())
@@ -82,9 +85,33 @@ pub fn of(messages: [Message], groups: [Size]) -> List<Size> {
         or ready.items().has(turn_of(messages, at))
     }
 
-    invariant follows_parents(messages, order)
-    invariant goes_by_time(messages, order)
+    invariant follows_parents(messages, groups, order)
+    invariant goes_by_time(messages, groups, order)
+    invariant keeps_resends_together(messages, groups, order)
 
+    // A group leaves `unplaced` when its first message is placed, and the rest wait in `resends`.
+    invariant every group, members in unplaced {
+      every at in members {
+        at < messages.size and groups[at] == group and would_begin(messages, at)
+      }
+    }
+
+    invariant every at in 0..messages.size {
+      not would_begin(messages, at)
+        or if unplaced.get(groups[at]) is some(members) {
+          members.has(at) and not is_placed[at]
+        } else {
+          is_placed[at] or resends.has(at)
+        }
+    }
+
+    invariant every at in resends {
+      order.size > 0
+        and are_twins(messages, groups, order[order.size - 1], at)
+        and not unplaced.has(groups[at])
+    }
+
+    spec is_repeat = not resends.is_empty()
     at = if resends.pop() is some(resend) {
       resend
     } else if ready.pop((a, b) => a < b) is some(turn) {
@@ -102,8 +129,9 @@ pub fn of(messages: [Message], groups: [Size]) -> List<Size> {
     }
 
     if is_placed[at] { continue }
-    prove is_free(parents, is_placed, at) or is_in_circle(messages, at)
-    prove every other in 0..messages.size {
+    prove is_repeat or has_every_twin(messages, groups, order)
+    prove is_repeat or is_free(parents, is_placed, at) or is_in_circle(messages, at)
+    prove is_repeat or every other in 0..messages.size {
       other == at
         or is_placed[other]
         or not is_free(parents, is_placed, other)
@@ -135,6 +163,8 @@ pub fn of(messages: [Message], groups: [Size]) -> List<Size> {
 
 // Whether the message answers no other message from its own sender.
 fn is_no_correction(messages: [Message], parents: [Size?], at: Size) -> Bool {
+  claim if are_parents(messages, parents) { result == would_begin(messages, at) }
+
   parent = parents[at] else return true
   parent == at or messages[parent].sender?.address != messages[at].sender?.address
 }

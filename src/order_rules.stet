@@ -19,20 +19,68 @@ spec fn is_circle(messages: [Message], circle: [Size]) -> Bool {
     and every step in 1..circle.size { is_reply(messages, circle[step - 1], circle[step]) }
 }
 
+pub proof fn self_reply_is_circle(messages: [Message], at: Size) {
+  claim if is_reply(messages, at, at) { is_in_circle(messages, at) }
+
+  circle: List<Size> = [at, at]
+  prove if is_reply(messages, at, at) { circle.has(at) and is_circle(messages, circle) }
+}
+
 spec fn is_waiting(messages: [Message], at: Int, done: [Size]) -> Bool {
   any parent in 0..messages.size { is_reply(messages, at, parent) and not done.has(parent) }
 }
 
-pub spec fn follows_parents(messages: [Message], order: [Size]) -> Bool {
-  every step, at in order {
-    not is_waiting(messages, at, order[..step]) or is_in_circle(messages, at)
+// Whether the message answers no other message from its own sender.
+pub spec fn would_begin(messages: [Message], at: Int) -> Bool {
+  0 <= at < messages.size and every parent in 0..messages.size {
+    not is_reply(messages, at, parent)
+      or parent == at
+      or messages[parent].sender?.address != messages[at].sender?.address
   }
 }
 
-// At each step, every other message is done, is waiting for its parent, or was sent later.
-spec fn goes_by_time(messages: [Message], order: [Size]) -> Bool {
-  every step, at in order {
+// Whether they're in one group, and neither is a correction.
+spec fn are_twins(messages: [Message], groups: [Size], a: Int, b: Int) -> Bool {
+  0 <= a < groups.size
+    and 0 <= b < groups.size
+    and groups[a] == groups[b]
+    and would_begin(messages, a)
+    and would_begin(messages, b)
+}
+
+// Whether the message at this step repeats the one before it.
+spec fn is_resend(messages: [Message], groups: [Size], order: [Size], step: Int) -> Bool {
+  0 < step < order.size and are_twins(messages, groups, order[step - 1], order[step])
+}
+
+// Nothing else comes between a message and its resends.
+spec fn keeps_resends_together(messages: [Message], groups: [Size], order: [Size]) -> Bool {
+  every step in 1..order.size {
+    is_resend(messages, groups, order, step) or has_every_twin(messages, groups, order[..step])
+  }
+}
+
+spec fn has_every_twin(messages: [Message], groups: [Size], done: [Size]) -> Bool {
+  every at in done {
     every other in 0..messages.size {
+      not are_twins(messages, groups, at, other) or done.has(other)
+    }
+  }
+}
+
+pub spec fn follows_parents(messages: [Message], groups: [Size], order: [Size]) -> Bool {
+  every step, at in order {
+    not is_waiting(messages, at, order[..step])
+      or is_in_circle(messages, at)
+      or is_resend(messages, groups, order, step)
+  }
+}
+
+// At each step but a resend's, every other message is done, is waiting for its parent, or was sent
+// later.
+spec fn goes_by_time(messages: [Message], groups: [Size], order: [Size]) -> Bool {
+  every step, at in order {
+    is_resend(messages, groups, order, step) or every other in 0..messages.size {
       other == at
         or order[..step].has(other)
         or is_waiting(messages, other, order[..step])

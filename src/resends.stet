@@ -6,6 +6,7 @@ import ./submission { Entry }
 
 // Whether they have one sender and just the same sightings, and there's at least one.
 pub spec fn is_same_checklist(a: Message, b: Message) -> Bool {
+  opaque
   a.sender is not none
     and a.sender?.address == b.sender?.address
     and (any entry in a.content.entries { checklist.in_full(entry) is not none })
