@@ -52,7 +52,7 @@ With or without `--names`, these hold of a resend that has a new Message-ID, or 
 **Resends with a new Message-ID**
 - A message that would start a checklist is a resend if it has sightings, and just the same ones as the message that started an earlier checklist from that address.
 - A line with a count of 0, or one that's refused, isn't a sighting, so it makes no difference to that. Nor does a heading with no line below it.
-- A resend takes effect directly after the message that it repeats, whatever its own date, so that a reply to it waits no longer than a reply to that message (rule 16).
+- A resend takes effect directly after the message that it repeats, whatever its own date, so that a reply to it waits no longer than a reply to that message (rule 16). If either is in a circle and replies to another message of its sender's, which takes forged headers, it keeps the circle's turn.
 - A resend gets the notices that it would get as a new checklist, apart from the "unknown" ones. So one that replies to someone else's message is still reported as retracting nothing.
 
 **Copies of old messages**

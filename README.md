@@ -1,6 +1,6 @@
 # County Bird Checklist Merger
 
-Reads a bird club's inbox, exported as mbox, and prints each county's year list, with the date each species was first seen and by whom. Resends are dropped, and observers fix mistakes by replying to their own checklists.
+Reads a bird club's inbox, exported as mbox, and prints each county's year list, with the date each species was first seen and by whom. Resends are dropped, even with a new Message-ID, and observers fix mistakes by replying to their own checklists.
 
 ## Running it
 Build it with `stet build`, and then:
@@ -62,6 +62,8 @@ To correct a checklist, reply to it from the same address, with just the lines t
 | `Blue Jay, 0` | retract a species |
 | only `County: Sussex` or `Date: 2027-05-02` | move the whole checklist |
 
+**If you think a checklist was lost, send it again** from the same address. A new message with just the same sightings as the one that started a checklist of yours is a resend. The species, counts, counties and dates have to match, but the order of lines, repeated lines, the subject, any prose and whether the list is attached don't matter. A resend changes nothing, even if you've since corrected or moved the checklist, and you can reply to either message to correct it. A correction is never a resend, so reply if you want a retracted bird back.
+
 Send each new checklist as a new message, since a reply replaces the old one's sightings of the birds that it names. Delete a wrong line and don't just strike it out, since most mail programs also send a plain version in which it still stands.
 
 **Write corrections above the old message.** Some mail programs copy it into a reply without `>` marks. Nothing is counted or reported from the start of such a copy to the end of that body or attachment, though other attachments are still read. A copy starts at:
@@ -73,6 +75,8 @@ Send each new checklist as a new message, since a reply replaces the old one's s
 No rule can recognize every copy. One that starts in any other way, as in another language, is read as your own lines, and can bring back a bird that you retracted. Delete such a copy before you send.
 
 ## Limits
+- A message with any sighting more, fewer or different isn't a resend, and starts its own checklist. So does one that has the list as it stands after a correction. A mistake in both checklists has to be corrected in both.
+- A second outing with just the same sightings, counties and dates is taken for a resend, with no notice, even if the first checklist has since been moved to another date or county.
 - The first From line starts a copy, even if it's the observer's own `From: my yard`, just above a copied header. Their lines below it are lost.
 - "Forwarded Message" starts no copy, so the birds below it can be credited to whoever forwards them.
 - Plain text is preferred to HTML, so a line that's struck out only in the HTML is counted.
@@ -85,8 +89,10 @@ No rule can recognize every copy. One that starts in any other way, as in anothe
 ## What's proved
 **The inbox**
 - A message whose Message-ID is already in the inbox changes nothing in it, nor any checklist or notice. Every other message is kept, and takes effect exactly once.
-- The next message to take effect is always the earliest that isn't waiting for its parent, with undated ones last. A reply comes after its parent, unless it's itself part of a circle of replies.
-- A reply to the sender's own checklist, or to one of its corrections, is applied to that checklist, unless it's in a circle and came first. Any other message with a sender begins a new one. Either way its Message-ID leads to that checklist from then on.
+- Resends apart, the next message to take effect is always the earliest that isn't waiting for its parent, with undated ones last. A reply comes after its parent, unless it's a resend or is itself part of a circle of replies.
+- A reply to the sender's own checklist, or to one of its resends or corrections, is applied to that checklist, unless it's in a circle and came first. Any other message with a sender is a resend, or else begins a new one. In each case its Message-ID leads to that checklist from then on.
+- Such a message is a resend exactly when it has sightings, and an earlier checklist began with just the same ones from the same address. A resend changes no checklist, and has every problem to report that its lines would have in a new one.
+- Nothing else takes effect between a checklist's first message and its resends, unless one of them replies to another message of its sender's, which takes a circle.
 - A checklist changes in no other way, and never changes hands.
 
 **One checklist or correction**
@@ -99,7 +105,8 @@ No rule can recognize every copy. One that starts in any other way, as in anothe
 
 **Once the whole inbox is merged**
 - Every species, count, date and county on a checklist was written in some message from that observer's address.
-- A line with a count, a county and a date, in a message with a sender and a Message-ID, still stands, unless a later correction of that checklist names its species or has headings and no species lines.
+- No observer has two checklists that began with the same sightings, unless those were none.
+- A line with a count, a county and a date, in a message that has a sender and a Message-ID and isn't a resend, still stands, unless a later correction of that checklist names its species or has headings and no species lines.
 - What a zero retracted is still gone, unless that message or a later correction of that checklist lists it again, or has headings and no species lines. This holds wherever the reply is in the inbox, unless it's part of a circle.
 - A species is on a county's year list exactly when it has a sighting there, in that year, that still stands. Its date is the earliest of those, and the observers of that day, and no others, are credited. With `--names`, that's of the sightings that count, as below.
 
@@ -120,12 +127,13 @@ The proofs start from messages that have been read, and end before anything is p
 - finding the lines in a message and what each one says, and deciding that two spellings are one name
 - reading the club's list: splitting its lines, passing each one on, finding the species above a form, which line is at fault, and that it has a county and a species
 - that every message has its names looked up, and that writing another name from the same line then leaves the year lists the same
+- that the checklists come out the same whether corrections reply to a checklist or to its resend, which is proved only in the parts above
 - that just one message of a circle, its earliest, goes ahead of its parent, and that putting messages in order ends
 - that a zero or a move that changes nothing is reported
 - which line a "moved" or "again" notice names, and that no other line gets one
 - the order of a checklist's lines, and how often a repeated one appears
 - that the command passes the inbox to the merge and its result to the year lists, and all that it prints, including the notices and exit codes
 
-Four tests compare the whole program with a plain model on generated inboxes, with resends, copies, lines that inherit a county or date, moves and their notices. Two of them have a club list, and mix the names of its lines. Scripts run a million sightings, a list of 20,000 names and a thread of 50,000 corrections through it.
+Four tests compare the whole program with a plain model on generated inboxes, with resends, copies, lines that inherit a county or date, moves and their notices. Two of them have a club list, and mix the names of its lines. Another adds a resend to a thread whose dates are in any order, and expects the same checklist. Scripts run a million sightings, 60,000 resends with new Message-IDs, a list of 20,000 names and a thread of 50,000 corrections through it.
 
 A few things that only a bug could break are checked as it runs, and would stop it, such as that a message that's still waiting has a parent, and that a circle isn't empty.

@@ -182,7 +182,7 @@ test "a sender's name can't add a row to a year list" with scenarios {
   })
 }
 
-test "messages with no Message-ID aren't resends of each other" with scenarios {
+test "a missing Message-ID isn't one that's been seen" with scenarios {
   with_tool(() => {
     expect merged([email(ann, "", "{kent}Jay, 1"), email(bob, "", "{kent}Jay, 1")])
       == CommandResult { stdout: "Kent 2027: 1 species\n2027-05-01  Jay  Ann Lee; Bob\n" }
