@@ -87,12 +87,15 @@ No rule can recognize every copy. One that starts in any other way, as in anothe
 - A message has no limit on its size, so crafted mail can slow a run until it's removed.
 
 ## What's proved
+Messages take effect one at a time, and a reply waits for its *parent*, the message that it answers. A *circle* is replies that answer each other, or a message that answers itself. A checklist *begins with* the sightings of its first message, which may have none. "A line with a count" means X or a count above 0.
+
 **The inbox**
 - A message whose Message-ID is already in the inbox changes nothing in it, nor any checklist or notice. Every other message is kept, and takes effect exactly once.
 - Resends apart, the next message to take effect is always the earliest that isn't waiting for its parent, with undated ones last. A reply comes after its parent, unless it's a resend or is itself part of a circle of replies.
-- A reply to the sender's own checklist, or to one of its resends or corrections, is applied to that checklist, unless it's in a circle and came first. Any other message with a sender is a resend, or else begins a new one. In each case its Message-ID leads to that checklist from then on.
-- Such a message is a resend exactly when it has sightings, and an earlier checklist began with just the same ones from the same address. A resend changes no checklist, and has every problem to report that its lines would have in a new one.
-- Nothing else takes effect between a checklist's first message and its resends, unless one of them replies to another message of its sender's, which takes a circle.
+- A reply to the sender's own checklist, or to one of its resends or corrections, is applied to that checklist, unless it's in a circle and came first. Any other message with a sender is a resend, or else begins a new checklist, even if no checklist was found in it. In each case its Message-ID leads to that checklist from then on.
+- A message that isn't a correction is a resend exactly when it has sightings, and an earlier checklist from the same address began with just the same ones. A resend changes no checklist, and has every problem to report that its lines would have in a new one.
+- So sending a checklist's first message again, as a new message, brings back no retracted bird. That doesn't cover a list that first came in a reply to the observer's own message, even one with no list in it. Sending that list again can bring a bird back (see REVIEWS.md).
+- Nothing else takes effect between a checklist's first message and its resends, unless one of them is in a circle and answers another message of its sender's.
 - A checklist changes in no other way, and never changes hands.
 
 **One checklist or correction**
@@ -101,13 +104,13 @@ No rule can recognize every copy. One that starts in any other way, as in anothe
 - A count of 0 retracts the sightings of its species that agree with any county and date that it gives, and no others. Another line of the same message may list one again. If that species is then still in that county on that date, the message gets an "again" problem to report.
 - After a correction with species lines, each sighting was there before or is what one of those lines says. The species that it doesn't name are left alone.
 - If a species line takes a sighting off its county or its date, the message gets a "moved" problem to report, with that county and date. The exceptions are a sighting that a 0 in the message retracts, and a species that one of its lines gives a new date of its own and no other county.
-- One without species lines keeps every species and count. It moves every sighting to its county or date if it has at most one heading of each kind, has no damage and no line or attachment that's reported, and the checklist has just one of each thing that it changes. Otherwise it moves none.
+- A correction without species lines keeps every species and count, and moves all the sightings or none. It moves them to the county or date in its headings just if it has at most one heading of each kind, it has no damage and no other line or attachment that's reported, and the sightings all share the county or date that it changes.
 
 **Once the whole inbox is merged**
 - Every species, count, date and county on a checklist was written in some message from that observer's address.
 - No observer has two checklists that began with the same sightings, unless those were none.
 - A line with a count, a county and a date, in a message that has a sender and a Message-ID and isn't a resend, still stands, unless a later correction of that checklist names its species or has headings and no species lines.
-- What a zero retracted is still gone, unless that message or a later correction of that checklist lists it again, or has headings and no species lines. This holds wherever the reply is in the inbox, unless it's part of a circle.
+- What a zero retracted is still gone from that checklist, unless that message or a later correction lists it again, or a later correction has headings and no species lines. This holds wherever the reply is in the inbox, unless it's part of a circle. The same sighting on another checklist still stands.
 - A species is on a county's year list exactly when it has a sighting there, in that year, that still stands. Its date is the earliest of those, and the observers of that day, and no others, are credited. With `--names`, that's of the sightings that count, as below.
 
 **With the club's list**
