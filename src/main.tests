@@ -1057,6 +1057,130 @@ test "nor for a resend that refers to itself, or to someone else's later message
   with_tool(() => { expect merged(messages).stdout == only_jay })
 }
 
+const forgotten: Str = "My lists are attached."
+const sussex: Str = "County: Sussex\nDate: 2027-05-01\n"
+
+fn notice_for(number: Int, what: Str) -> Text {
+  "birdlist: inbox: message {number} from ann@x.org: {what}\n"
+}
+
+const no_checklist: Str = "no checklist was found"
+
+test "two lists that reply to one empty message are two checklists" with scenarios {
+  messages = [
+    email(ann, "a", forgotten),
+    reply(ann, "b", "a", jay_and_owl),
+    reply(ann, "c", "a", "{sussex}Blue Jay, 2"),
+  ]
+
+  with_tool(() => {
+    expect merged(messages) == CommandResult {
+      exit_code: 1,
+      stdout: """
+        Kent 2027: 2 species
+        2027-05-01  Blue Jay  Ann Lee
+        2027-05-01  Owl       Ann Lee
+
+        Sussex 2027: 1 species
+        2027-05-01  Blue Jay  Ann Lee
+
+        """,
+      stderr: notice_for(1, no_checklist),
+    }
+  })
+}
+
+test "a 0 that replies to the other list, or to the empty message, is only reported"
+    with scenarios {
+  messages = [
+    email(ann, "a", forgotten),
+    reply(ann, "b", "a", jay_and_owl),
+    reply(ann, "c", "a", "{sussex}Wren, 2"),
+    reply(ann, "d", "c", "Owl, 0"),
+    reply(ann, "e", "a", "Blue Jay, 0"),
+  ]
+
+  ignored = "ignored, since there's no such sighting to retract"
+  with_tool(() => {
+    expect merged(messages, "--checklists") == CommandResult {
+      exit_code: 1,
+      stdout: "{anns_jay_and_owl}\nObserver: ann@x.org\nCounty: Sussex\nWren, 2, 2027-05-01\n",
+      stderr: notice_for(1, no_checklist)
+        + notice_for(4, "\"Owl, 0\": {ignored}")
+        + notice_for(5, "\"Blue Jay, 0\": {ignored}"),
+    }
+  })
+}
+
+test "a resend brings nothing back to a list that replied to an empty message" with scenarios {
+  messages = [
+    email(ann, "a", each(forgotten, jay_and_owl.replace("2027-05-01", "5/1/2027"))),
+    reply(ann, "b", "a", jay_and_owl),
+    reply(ann, "c", each("b", "d"), "Owl, 0"),
+    email(ann, "d", jay_and_owl),
+  ]
+
+  with_tool(() => { expect merged(messages).stdout == only_jay })
+}
+
+test "a resend may itself reply to empty messages" with scenarios {
+  messages = [
+    email(ann, "a", jay_and_owl),
+    reply(ann, "b", "a", "Owl, 0"),
+    email(ann, "c", "Here it is again."),
+    reply(ann, "d", "c", "Sorry, now it's attached."),
+    reply(ann, "e", "d", jay_and_owl),
+    reply(ann, "f", "e", "Blue Jay, 4"),
+  ]
+
+  with_tool(() => {
+    expect merged(messages, "--checklists") == CommandResult {
+      exit_code: 1,
+      stdout: "Observer: ann@x.org\nCounty: Kent\nBlue Jay, 4, 2027-05-01\n",
+      stderr: notice_for(3, no_checklist) + notice_for(4, no_checklist),
+    }
+  })
+}
+
+test "a reply doesn't wait for the empty message above its resend" with scenarios {
+  messages = [
+    email(ann, "a", jay_and_owl, on_day(1)),
+    email(ann, "b", forgotten, each(on_day(9), "")),
+    reply(ann, "c", "b", jay_and_owl, on_day(2)),
+    reply(ann, "d", "c", "Owl, 2", on_day(3)),
+    reply(ann, "e", "a", "Owl, 0", on_day(4)),
+  ]
+
+  with_tool(() => { expect merged(messages).stdout == only_jay })
+}
+
+test "a line takes its county and date from an empty message, and can then be corrected"
+    with scenarios {
+  messages = [
+    email(ann, "a", "{kent}Owl 1"),
+    reply(ann, "b", "a", "Owl, 1"),
+    reply(ann, "c", "b", "{kent}Owl, 2"),
+  ]
+
+  with_tool(() => {
+    expect merged(messages, "--checklists").stdout
+      == "Observer: ann@x.org\nCounty: Kent\nOwl, 2, 2027-05-01\n"
+  })
+}
+
+test "a message isn't empty if it corrects a list, even one with nothing left on it"
+    with scenarios {
+  messages = [
+    email(ann, "a", jay_and_owl),
+    reply(ann, "b", "a", "Owl, 0\nBlue Jay, 0"),
+    reply(ann, "c", "b", jay_and_owl),
+  ]
+
+  with_tool(() => {
+    expect merged(messages, "--checklists") == CommandResult { stdout: anns_jay_and_owl }
+  })
+}
+
 // The model has few of each thing, so that messages often overlap. Each is in its printed order.
 type Who = ann | bob
 type Place = kent | york
