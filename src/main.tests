@@ -1342,8 +1342,7 @@ fn warnings_for(effects: [Effect]) -> List<Text> {
   warnings
 }
 
-// Returns the warnings.
-fn Sheet.apply(edit self, rows: [Row]) -> List<Text> {
+fn Sheet.apply(edit self, rows: [Row]) -> List<Effect> {
   var places = List<Place>(), days = List<Day>(), effects = List<Effect>()
   for row in rows {
     match row {
@@ -1367,7 +1366,7 @@ fn Sheet.apply(edit self, rows: [Row]) -> List<Text> {
   @lines.append(effects.filter_map(effect => effect.put_on))
   if not places.is_empty() { @places = places }
   if not days.is_empty() { @days = days }
-  warnings_for(effects)
+  effects
 }
 
 fn Sheet.repeats(self, earlier: Sheet) -> Bool {
@@ -1424,7 +1423,7 @@ fn model_year_lists(sheets: [Sheet]) -> Text {
 fn modeled(letters: [Letter], is_newest_first: Bool) -> (List<Text>, List<Sheet>, List<Text>) {
   var originals = List<Text>(), resends = List<Text>(), warnings = List<Text>()
   var sheets = List<Sheet>(), sheet_of = List<Size>(), as_started = List<Sheet>()
-  var bodies = List<Body>()
+  var bodies = List<Body>(), empty = Set<Int>()
   for drawn in letters {
     sent = originals.size
     body = if drawn.repeated is some(n) and n % 3 == 0 and sent > 0 {
@@ -1444,8 +1443,12 @@ fn modeled(letters: [Letter], is_newest_first: Bool) -> (List<Text>, List<Sheet>
     bodies.push(body)
     var alone = Sheet { who: letter.who }
     _ = alone.apply(body.rows())
-    if parent is some(at) and sheets[sheet_of[at]].who == letter.who {
+    var is_below_sighting = false
+    if parent is some(at)
+        and sheets[sheet_of[at]].who == letter.who
+        and (not empty.has(at) or alone.lines.is_empty()) {
       sheet_of.push(sheet_of[at])
+      is_below_sighting = not empty.has(at)
     } else if as_started.find_where(earlier => alone.repeats(earlier)) is some(at) {
       sheet_of.push(at)
       continue
@@ -1455,7 +1458,9 @@ fn modeled(letters: [Letter], is_newest_first: Bool) -> (List<Text>, List<Sheet>
       as_started.push(alone)
     }
 
-    own = sheets[sheet_of[sent]].apply(body.rows())
+    effects = sheets[sheet_of[sent]].apply(body.rows())
+    if not is_below_sighting and effects.all(effect => effect.put_on is none) { empty.add(sent) }
+    own = warnings_for(effects)
     warnings = if is_newest_first { own + warnings } else { warnings + own }
   }
 
@@ -1498,6 +1503,16 @@ test "one checklist and its corrections match the model" (
   is_newest_first: Bool,
 ) with scenarios {
   expect_as_modeled(thread_of(first, corrections), is_newest_first)
+}
+
+// Whether the replies have anything to inherit depends on the headings, and on each other.
+test "the replies to an empty message match the model" (
+  place: Place?,
+  day: Day?,
+  replies: List<(u8, Body)>,
+  is_newest_first: Bool,
+) with scenarios {
+  expect_as_modeled(thread_of(:only_headings(place, day), replies), is_newest_first)
 }
 
 // The model's club list always has Kent, and the jay as a species.
@@ -1645,6 +1660,51 @@ test "a resend changes nothing, whichever copy each correction replies to" (
   mixed.insert(Int(position) % (mixed.size + 1), email(ann, "again", body, dated(dates.1)))
   with_tool(() => {
     expect merged(mixed, "--checklists").stdout == merged(plain, "--checklists").stdout
+  })
+}
+
+// The ways for a message to give no sighting, even if it has another of these to inherit from.
+table Blank | text: Str {
+  prose     | "My lists are attached."
+  mistyped  | "County: kent\nowl 2"
+  bad_date  | "County: kent\nDate: 5/1/2027\nowl, 2"
+  no_date   | "County: york\nowl, 2"
+  zero      | "County: kent\nowl, 0, 2027-05-01"
+}
+
+// A list has its own county and date. `parent` chooses among all the messages so far.
+type Post = list(Place, Amount) | other(parent: u8, Body)
+
+// Each list replies to one of a chain of empty messages. The dates may be in any order.
+test "a list counts just the same in reply to an empty message as in a new one" (
+  blanks: [(Blank, Sent?); 3],
+  posts: List<(Post, Sent?, u8)>,
+) with scenarios {
+  var as_replies = List<Text>()
+  for at, (blank, sent) in blanks {
+    parent = if at > 0 { "In-Reply-To: <{at - 1}>\n" } else { "" }
+    as_replies.push(email(ann, "{at}", blank.text, parent + dated(sent)))
+  }
+
+  var as_new = copy as_replies
+  for (post, sent, choice) in posts {
+    id = as_new.size
+    match post {
+      :list(place, owls) => {
+        body = Body.one_outing(place, :may, owls).text()
+        as_replies.push(reply(ann, "{id}", "{choice % 3}", body, dated(sent)))
+        as_new.push(email(ann, "{id}", body, dated(sent)))
+      }
+      :other(parent, body) => {
+        message = reply(ann, "{id}", "{Int(parent) % id}", body.text(), dated(sent))
+        as_replies.push(message)
+        as_new.push(message)
+      }
+    }
+  }
+
+  with_tool(() => {
+    expect merged(as_replies, "--checklists") == merged(as_new, "--checklists")
   })
 }
 
