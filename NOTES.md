@@ -1,7 +1,7 @@
 # Notes
 
 ## Open questions about the spec
-- Is a resend always from the same address? The ticket on resends doesn't say so. For now it is, since two members who go out together may send the same list, and rules 2 and 4 give each their own sightings and credit.
+None.
 
 ## Rules that must always hold
 1. Sending a message again changes nothing: of the messages that share a Message-ID, only the first is read.
@@ -27,6 +27,10 @@ With or without `--names`, these hold of a resend that has a new Message-ID, or 
 15. Sending my checklist again, as a new message, never brings back a bird that I retracted from it.
 16. My correction has the same effect whether I reply to my checklist or to my resend of it.
 
+A message is *empty* if neither it, nor any message that it corrects, directly or not, gave a sighting.
+
+17. A list with its own county and date, sent in reply to my own empty message, counts just as a new message would. Rule 7 comes first, so a "wrote:" line still starts a copy in it.
+
 ## Other rules
 **Reading mail**
 - Nothing is kept between runs. The inbox is the record, and each run works the lists out from all of it.
@@ -34,7 +38,7 @@ With or without `--names`, these hold of a resend that has a new Message-ID, or 
 - The first copy of a Message-ID is the one that comes first in the files, even if it's damaged.
 - A message has to name exactly one sender. Addresses are compared without regard to case.
 - A reply's parent is its In-Reply-To, or if it has none, the last of its References.
-- Messages take effect in the order of their Date headers, with undated ones last, and a reply always after its parent. Resends are an exception, as below.
+- Messages take effect in the order of their Date headers, with undated ones last, and a reply always after its parent. Resends and lists that reply to an empty message are exceptions, as below.
 - Replies that go round in a circle, as a message that refers to itself does, come after all other mail. The circle's earliest message can't wait for its parent, but every other reply still does.
 - An attachment is read if it's plain text or CSV, by its type or its name. Any other is reported, apart from pictures, sound, video and digital signatures. A message that's forwarded as an attachment isn't read.
 - If a body comes in several parts, as it does around a picture, a heading, a signature or a copy runs on through the later ones. A part with a file name is an attachment, unless it's the only text that's shown.
@@ -54,6 +58,12 @@ With or without `--names`, these hold of a resend that has a new Message-ID, or 
 - A line with a count of 0, or one that's refused, isn't a sighting, so it makes no difference to that. Nor does a heading with no line below it.
 - A resend takes effect directly after the message that it repeats, whatever its own date, so that a reply to it waits no longer than a reply to that message (rule 16). If either is in a circle and replies to another message of its sender's, which takes forged headers, it keeps the circle's turn.
 - A resend gets the notices that it would get as a new checklist, apart from the "unknown" ones. So one that replies to someone else's message is still reported as retracting nothing.
+
+**Replies to an empty message**
+- One that has a sighting with its own county and date is a new message from then on. It takes effect by its own date, without waiting for the empty message, and none of its lines inherits anything from that.
+- Any other reply corrects the empty message's own checklist, which may have headings to inherit, and sightings from other such replies. Those don't stop the message from being empty.
+- A message that's only been refused, or has only zeros or headings, gave no sighting. One whose birds were later retracted did, and so did one whose birds are unknown or Uncounted.
+- The earliest message of a circle is judged as if it corrected nothing. A list that then counts as new breaks the circle.
 
 **Copies of old messages**
 - A message is a reply if it has In-Reply-To or References, even one that names no Message-ID.

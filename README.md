@@ -64,7 +64,9 @@ To correct a checklist, reply to it from the same address, with just the lines t
 
 **If you think a checklist was lost, send it again** from the same address. A new message with just the same sightings as the one that started a checklist of yours is a resend. The species, counts, counties and dates have to match, but the order of lines, repeated lines, the subject, any prose and whether the list is attached don't matter. A resend changes nothing, even if you've since corrected or moved the checklist, and you can reply to either message to correct it. A correction is never a resend, so reply if you want a retracted bird back.
 
-Send each new checklist as a new message, since a reply replaces the old one's sightings of the birds that it names. Delete a wrong line and don't just strike it out, since most mail programs also send a plain version in which it still stands.
+**If you forgot the list, or none of its birds was counted,** reply to your own message with the whole list, including its county and date. That counts as a new message, so it starts its own checklist or is a resend. Then **send corrections in reply to the message that has the list.** A 0 that replies to the empty message retracts nothing from it, and is reported. A message is *empty* if neither it, nor any message that it corrects, directly or not, gave a sighting.
+
+Otherwise send each new checklist as a new message, since a reply replaces the old one's sightings of the birds that it names. Delete a wrong line and don't just strike it out, since most mail programs also send a plain version in which it still stands.
 
 **Write corrections above the old message.** Some mail programs copy it into a reply without `>` marks. Nothing is counted or reported from the start of such a copy to the end of that body or attachment, though other attachments are still read. A copy starts at:
 
@@ -75,6 +77,8 @@ Send each new checklist as a new message, since a reply replaces the old one's s
 No rule can recognize every copy. One that starts in any other way, as in another language, is read as your own lines, and can bring back a bird that you retracted. Delete such a copy before you send.
 
 ## Limits
+- A resend is always from the same address. The same list from an observer's other address is another observer's checklist, and can bring back a bird that they retracted.
+- A reply to an empty message is still a correction if none of its lines has its own county and date, though `Owl, 1` can take them from that message. The same birds in a new message are then no resend of it.
 - A message with any sighting more, fewer or different isn't a resend, and starts its own checklist. So does one that has the list as it stands after a correction. A mistake in both checklists has to be corrected in both.
 - A second outing with just the same sightings, counties and dates is taken for a resend, with no notice, even if the first checklist has since been moved to another date or county.
 - The first From line starts a copy, even if it's the observer's own `From: my yard`, just above a copied header. Their lines below it are lost.

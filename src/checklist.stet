@@ -138,6 +138,16 @@ pub fn Checklist.applied(self, sent: Submission) -> (Checklist, List<Problem>) {
   (list, found)
 }
 
+// Whether `apply` would count any of these lines as a sighting.
+pub fn Checklist.would_gain_from(self, sent: Submission) -> Bool {
+  usual = outing_of(@sightings, @headings)
+  by_species = @sightings.group_by(sighting => sighting.species.key)
+  sent.entries.any(entry => {
+    listed: [Sighting] = by_species.get(entry.species.key) else []
+    change_for(entry, listed, usual).added is not none
+  })
+}
+
 // Gives every sighting the corrected county or date, if it's clear which one was wrong.
 fn move_all(edit sightings: List<Sighting>, headings: Headings) -> List<Problem> {
   claim has_same_birds(sightings, old sightings)

@@ -1663,7 +1663,7 @@ test "a resend changes nothing, whichever copy each correction replies to" (
   })
 }
 
-// The ways for a message to give no sighting, even if it has another of these to inherit from.
+// The ways for a message to give no sighting. `no_date` is only sure to if it replies to nothing.
 table Blank | text: Str {
   prose     | "My lists are attached."
   mistyped  | "County: kent\nowl 2"
@@ -1683,7 +1683,8 @@ test "a list counts just the same in reply to an empty message as in a new one" 
   var as_replies = List<Text>()
   for at, (blank, sent) in blanks {
     parent = if at > 0 { "In-Reply-To: <{at - 1}>\n" } else { "" }
-    as_replies.push(email(ann, "{at}", blank.text, parent + dated(sent)))
+    body = if at > 0 and blank is :no_date { forgotten } else { blank.text }
+    as_replies.push(email(ann, "{at}", body, parent + dated(sent)))
   }
 
   var as_new = copy as_replies

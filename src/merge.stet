@@ -1,4 +1,5 @@
 // Turns the whole inbox into checklists.
+import ./empty_messages
 import ./inbox { Inbox }
 import ./ledger { Ledger }
 import ./mail { Message }
@@ -7,24 +8,26 @@ import ./report
 import ./resends
 
 // Returns the corrected checklists, and a notice for each problem, in the inbox's order.
-pub fn of(received: Inbox) -> (Ledger, List<Text>) {
+pub fn of(take received: Inbox) -> (Ledger, List<Text>) {
   // The ledger gets every message once, in order, so its own claims are about the whole inbox.
-  spec turns = order.of(received.messages, resends.groups_of(received.messages))
-  claim result.0.history == turns.map(at => received.messages[at])
+  spec taken = empty_messages.detach_lists((old received).messages)
+  spec turns = order.of(taken, resends.groups_of(taken))
+  claim result.0.history == turns.map(at => taken[at])
 
   // Every reply to its sender's own checklist has taken effect on it, wherever it is in the inbox.
   claim every step, at in turns {
-    result.0.has_taken_effect(step) or order.is_in_circle(received.messages, at)
+    result.0.has_taken_effect(step) or order.is_in_circle(taken, at)
   }
 
-  var book = Ledger(), notices = List.filled(received.messages.size, List<Text>())
-  groups = resends.groups_of(received.messages)
-  positions = order.of(received.messages, groups)
+  messages = empty_messages.detach_lists(received.messages)
+  var book = Ledger(), notices = List.filled(messages.size, List<Text>())
+  groups = resends.groups_of(messages)
+  positions = order.of(messages, groups)
   for step, at in positions {
-    invariant book.history == positions[..step].map(done => received.messages[done])
+    invariant book.history == positions[..step].map(done => messages[done])
     invariant book.groups == positions[..step].map(done => groups[done])
 
-    message = received.messages[at]
+    message = messages[at]
     notices[at] = book.receive(message, groups[at]).map(problem => report.notice(message, problem))
   }
 
@@ -32,22 +35,21 @@ pub fn of(received: Inbox) -> (Ledger, List<Text>) {
   prove every step, at in positions {
     if ledger.is_early(book.history, step) {
       any later in step..positions.size {
-        order.is_reply(received.messages, at, positions[later])
-          and received.messages[positions[later]].sender?.address
-            == received.messages[at].sender?.address
+        order.is_reply(messages, at, positions[later])
+          and messages[positions[later]].sender?.address == messages[at].sender?.address
           and not positions[..step].has(positions[later])
       }
     }
   }
 
-  prove every at in 0..received.messages.size {
-    if order.is_reply(received.messages, at, at) { order.is_in_circle(received.messages, at) }
+  prove every at in 0..messages.size {
+    if order.is_reply(messages, at, at) { order.is_in_circle(messages, at) }
   } by {
-    order.self_reply_is_circle(received.messages, at)
+    order.self_reply_is_circle(messages, at)
   }
 
   prove every step, at in positions {
-    if ledger.is_early(book.history, step) { order.is_in_circle(received.messages, at) }
+    if ledger.is_early(book.history, step) { order.is_in_circle(messages, at) }
   }
 
   (book, notices.flat_map(lines => lines))

@@ -162,7 +162,7 @@ pub fn of(messages: [Message], groups: [Size]) -> List<Size> {
 }
 
 // Whether the message answers no other message from its own sender.
-fn is_no_correction(messages: [Message], parents: [Size?], at: Size) -> Bool {
+pub fn is_no_correction(messages: [Message], parents: [Size?], at: Size) -> Bool {
   claim if are_parents(messages, parents) { result == would_begin(messages, at) }
 
   parent = parents[at] else return true
@@ -170,7 +170,7 @@ fn is_no_correction(messages: [Message], parents: [Size?], at: Size) -> Bool {
 }
 
 // The position of the message that each one answers, if that's in the inbox.
-fn parents_of(messages: [Message]) -> List<Size?> {
+pub fn parents_of(messages: [Message]) -> List<Size?> {
   proved require inbox.has_no_resends(messages)
   claim are_parents(messages, result)
 
