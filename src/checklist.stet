@@ -140,6 +140,10 @@ pub fn Checklist.applied(self, sent: Submission) -> (Checklist, List<Problem>) {
 
 // Whether `apply` would count any of these lines as a sighting.
 pub fn Checklist.would_gain_from(self, sent: Submission) -> Bool {
+  claim result == any entry in sent.entries {
+    sighting_for(entry, listed_for(entry, @sightings), shared_by(@sightings, @headings)) is not none
+  }
+
   usual = outing_of(@sightings, @headings)
   by_species = @sightings.group_by(sighting => sighting.species.key)
   sent.entries.any(entry => {

@@ -11,8 +11,27 @@ import ./order
 pub fn detach_lists(take messages: List<Message>) -> List<Message> {
   proved require inbox.has_no_resends(messages)
 
+  // Just those lists lose their parents, and nothing else changes.
+  spec sent = old messages
+  spec empty = find(sent)
+  claim result.size == sent.size and every at, message in sent {
+    if has_sighting(message)
+        and any parent in 0..sent.size { is_own_reply(sent, at, parent) and empty[parent] } {
+      result[at] == Message { ..message, reply_to: none }
+    } else {
+      result[at] == message
+    }
+  }
+
+  // A correction of a list is never cut off from it.
+  claim every at in 0..sent.size {
+    every parent in 0..sent.size {
+      if is_own_reply(sent, at, parent) and has_sighting(sent[parent]) { result[at] == sent[at] }
+    }
+  }
+
   parents = order.parents_of(messages)
-  is_empty = find(messages, parents)
+  is_empty = find(messages)
   is_new = List.filled_by(messages.size, at => {
     parents[at] is some(parent)
       and is_empty[parent]
@@ -32,14 +51,35 @@ pub fn detach_lists(take messages: List<Message>) -> List<Message> {
 //
 // A line such as "Owl, 1" gives a sighting only if there's a county and a date to inherit by its
 // turn. So each checklist that begins with no sighting is worked out here, as a draft.
-fn find(messages: [Message], parents: [Size?]) -> List<Bool> {
+fn find(messages: [Message]) -> List<Bool> {
   proved require inbox.has_no_resends(messages)
+  claim result.size == messages.size
+  claim every at in 0..messages.size { is_judged_right(messages, result, at) }
 
+  parents = order.parents_of(messages)
   var is_empty = List.filled(messages.size, false), is_done = List.filled(messages.size, false)
   var drafts = List<Checklist>(), draft_of = Map<Size, Size>()
 
   // No resend is part of a draft, so each message can be in a group of its own.
-  for at in order.of(messages, List.filled_by(messages.size, at => Size(at))) {
+  turns = order.of(messages, List.filled_by(messages.size, at => Size(at)))
+  for step, at in turns {
+    invariant is_empty.size == messages.size and is_done.size == messages.size
+    invariant every other in 0..messages.size { is_done[other] == turns[..step].has(other) }
+    invariant every _, draft in draft_of { draft < drafts.size }
+    invariant every other in 0..messages.size {
+      not is_empty[other] or (is_done[other] and draft_of.has(other))
+    }
+
+    invariant every other in 0..messages.size {
+      not is_done[other] or is_judged_right(messages, is_empty, other)
+    }
+
+    invariant every other in 0..messages.size {
+      not is_done[other]
+        or order.is_in_circle(messages, other)
+        or (if parents[other] is some(parent) { is_done[parent] } else { true })
+    }
+
     is_done[at] = true
     message = messages[at]
     sender = message.sender else continue
@@ -65,9 +105,38 @@ fn find(messages: [Message], parents: [Size?]) -> List<Bool> {
 
 // Whether the message has a sighting whose county and date it gives itself.
 fn has_full_line(message: Message) -> Bool {
+  claim result == has_sighting(message)
+
   message.content.entries.any(entry => {
     entry.line.count is not :counted(0)
       and entry.outing.county is not none
       and entry.outing.date is not none
   })
+}
+
+spec fn has_sighting(message: Message) -> Bool {
+  any entry in message.content.entries { checklist.in_full(entry) is not none }
+}
+
+spec fn is_own_reply(messages: [Message], reply: Int, parent: Int) -> Bool {
+  order.is_reply(messages, reply, parent)
+    and reply != parent
+    and messages[reply].sender?.address == messages[parent].sender?.address
+}
+
+// This leaves open a circle, and a reply to an empty message whose lines may inherit.
+spec fn is_judged_right(messages: [Message], is_empty: [Bool], at: Size) -> Bool {
+  message = messages.get(at) else return false
+  if is_empty.size != messages.size { return false }
+  if message.sender is none or has_sighting(message) { return not is_empty[at] }
+  if order.would_begin(messages, at) { return is_empty[at] }
+  order.is_in_circle(messages, at) or every parent in 0..messages.size {
+    if is_own_reply(messages, at, parent) {
+      if message.content.entries.all(entry => entry.line.count is :counted(0)) {
+        is_empty[at] == is_empty[parent]
+      } else {
+        is_empty[parent] or not is_empty[at]
+      }
+    }
+  }
 }
