@@ -1181,6 +1181,22 @@ test "a message isn't empty if it corrects a list, even one with nothing left on
   })
 }
 
+fn unreadable(written: Str) -> Text {
+  "\"{written}\": not counted, since it isn't like \"Blue Jay, 3\" or \"Blue Jay, 3, 2027-05-01\""
+}
+
+test "a mistyped line in a double-spaced list is reported" with scenarios {
+  written = each("Wren X", "Heron, one", "Sussex County")
+  body = "Hi all,\n{kent}Blue Jay, 3\n{written}\nOsprey, 1\nGood birding".replace("\n", "\n\n")
+  with_tool(() => {
+    expect merged([email(ann, "a", body)]) == CommandResult {
+      exit_code: 1,
+      stdout: without_hawk,
+      stderr: notice_for(1, unreadable(written)),
+    }
+  })
+}
+
 // The model has few of each thing, so that messages often overlap. Each is in its printed order.
 type Who = ann | bob
 type Place = kent | york
