@@ -215,6 +215,38 @@ test "a mistyped sighting is reported, whatever words it begins with" (
     .has(Problem { reason: :unreadable_line, about: written })
 }
 
+// The phrases, each with that many blank lines above and below it.
+fn spaced(phrases: [Phrase], gaps: Gaps) -> Piece {
+  blanks = List.filled(gaps, Phrase.blank)
+  Piece { phrases: phrases.flat_map(phrase => blanks + [phrase] + blanks), is_html: false }
+}
+
+type Gaps = Int where 0 <= it <= 2
+
+// The line has no digit. The other text has a list too, which mustn't make any difference.
+test "a line in the middle of a list is reported, and one that stands apart outside it isn't" (
+  thread: Thread,
+  above: Piece,
+  drawn: Text,
+  below: Piece,
+  gaps: Gaps,
+  is_attached: Bool,
+) {
+  written = "Wren {drawn.bytes.filter(byte => byte.is_letter()).utf8_lossy()}X"
+  own = Piece { ..spaced(above.phrases, gaps), is_html: above.is_html }
+  rest = "{written}\n{spaced(below.phrases, gaps).text()}"
+  other = Piece { phrases: [:county, :jay], is_html: false }
+  parts = if is_attached { [other.part(), own.file(rest)] } else { [own.part(rest), other.file()] }
+  is_reported =
+    content_of(thread, parts).problems.has(Problem { reason: :unreadable_line, about: written })
+
+  unsigned = below.phrases[..below.phrases.find(:signature) else below.phrases.size]
+  is_in_list = not above.phrases.has(:signature)
+    and above.phrases.any(phrase => phrase is :county | :date | :jay | :no_jay)
+    and unsigned.any(phrase => phrase is :jay | :no_jay)
+  if is_in_list or gaps > 0 { expect is_reported == is_in_list }
+}
+
 // A file may be attached, or shown among the parts of the body.
 test "something is counted or reported for each message and each file" (
   thread: Thread,
