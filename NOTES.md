@@ -31,6 +31,10 @@ A message is *empty* if neither it, nor any message that it corrects, directly o
 
 17. A list with its own county and date, sent in reply to my own empty message, counts just as a new message would. Rule 7 comes first, so a "wrote:" line still starts a copy in it.
 
+However a list is spaced:
+
+18. A mistyped line in the middle of my list is reported.
+
 ## Other rules
 **Reading mail**
 - Nothing is kept between runs. The inbox is the record, and each run works the lists out from all of it.
@@ -50,7 +54,8 @@ A message is *empty* if neither it, nor any message that it corrects, directly o
 - A heading holds until the next of its kind, or the end of that body or attachment. Lines below a heading that can't be read aren't counted.
 - Quoted lines, HTML that's struck out or not displayed, and a signature below `--` aren't read.
 - Nor is a line that ends with "wrote:". The line above is taken for its first half if only that one begins with "On", and it has a digit.
-- Any other line is reported if it has a digit or shares a paragraph with checklist lines, and is otherwise taken for prose. A message with no checklist is reported once.
+- Any other line is reported if it has a digit, shares a paragraph with checklist lines or is in the middle of a list, and is otherwise taken for prose. A message with no checklist is reported once.
+- A line is in the middle of a list if its body or attachment has a heading or a species line above it, and a species line below it. Refused ones count for that, but not those in a quotation, a copy or a signature.
 - Names have no digits, commas or colons. Case, spaces, hyphens, apostrophes, full stops and a final "County" don't matter.
 
 **Resends with a new Message-ID**

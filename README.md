@@ -44,7 +44,7 @@ Each line has one of those four labels, in any case, and then names separated by
 A file is bad if it can't be read, isn't UTF-8, or lacks a County or a Species line. It's also bad if it has any other kind of line, a name that's empty or not allowed, a Form with no Species above it, or one name on two lines, and then the message gives the first line at fault. A county and a bird may share a name.
 
 ## For observers
-Put a checklist in the message, or attach it as a text file. Leave a blank line between it and anything else that you write.
+Put a checklist in the message, or attach it as a text file. Write anything else above it or below it, with a blank line between. A line that can't be read is reported if it's in the middle of the list, however that's spaced, and even if it's prose.
 
     County: Kent
     Date: 2027-05-01
@@ -81,6 +81,7 @@ No rule can recognize every copy. One that starts in any other way, as in anothe
 - A reply to an empty message is still a correction if none of its lines has its own county and date, though `Owl, 1` can take them from that message. The same birds in a new message are then no resend of it.
 - A message with any sighting more, fewer or different isn't a resend, and starts its own checklist. So does one that has the list as it stands after a correction. A mistake in both checklists has to be corrected in both.
 - A second outing with just the same sightings, counties and dates is taken for a resend, with no notice, even if the first checklist has since been moved to another date or county.
+- A mistyped last line, such as `Wren X`, can still be taken for a sign-off, and lost with no notice, if it has no digit and a blank line above it. The same goes for a mistyped first line with a blank line below it.
 - The first From line starts a copy, even if it's the observer's own `From: my yard`, just above a copied header. Their lines below it are lost.
 - "Forwarded Message" starts no copy, so the birds below it can be credited to whoever forwards them.
 - Plain text is preferred to HTML, so a line that's struck out only in the HTML is counted.

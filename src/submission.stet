@@ -115,9 +115,16 @@ fn Reader.read(edit self, text: Str) {
   }
 
   signature_at = rows.find_where(row => row.starts_signature()) else rows.size
-  for paragraph in rows[..signature_at].split_where(row => row.kind is :blank) {
-    is_list = paragraph.any(row => row.is_checklist())
+  own = rows[..signature_at]
+
+  // A list runs from its first line to its last species, whatever blank lines it has.
+  top = own.find_where(row => row.is_checklist()) else own.size
+  bottom = own.find_last_where(row => row.kind is :species(_)) else 0
+  var start = 0
+  for paragraph in own.split_where(row => row.kind is :blank) {
+    is_list = top < start < bottom or paragraph.any(row => row.is_checklist())
     for row in paragraph { @read_row(row, is_list) }
+    start += paragraph.size + 1
   }
 
   for row in rows[signature_at..] {
