@@ -1197,6 +1197,52 @@ test "a mistyped line in a double-spaced list is reported" with scenarios {
   })
 }
 
+const as_html: Str = "Content-Type: text/html\n"
+
+fn paragraphs(text: Str) -> Text { text.lines().map(written => "<p>{written}</p>").join("") }
+
+test "a heading in a paragraph of its own moves a list whose line breaks a style keeps"
+    with scenarios {
+  kept = "<p>Hi all,</p><div style=\"white-space:pre-wrap\">{jay_and_owl}</div><p>Good birding</p>"
+  messages = [
+    each(email(ann, "a", jay_and_owl), email(ann, "a", kept, as_html)),
+    reply(ann, "b", "a", "<p>Sorry, wrong county.</p><p>County: Sussex</p>", as_html),
+  ]
+
+  with_tool(() => {
+    expect merged(messages) == CommandResult {
+      stdout: "Sussex 2027: 2 species\n2027-05-01  Blue Jay  Ann Lee\n2027-05-01  Owl       Ann Lee\n",
+    }
+  })
+}
+
+test "a list counts where a style keeps its line breaks" with scenarios {
+  page = "<div style=\"white-space:pre-wrap\">{may_day}</div>"
+  with_tool(() => {
+    expect merged([email(ann, "a", page, as_html)])
+      == CommandResult { stdout: with_hawk("2027-05-01") }
+  })
+}
+
+test "a mistyped line is reported in a list of paragraphs" with scenarios {
+  page = paragraphs("{kent}Blue Jay, 3\nWren X\nOsprey, 1")
+  with_tool(() => {
+    expect merged([email(ann, "a", page, as_html)]) == CommandResult {
+      exit_code: 1,
+      stdout: without_hawk,
+      stderr: notice_for(1, unreadable("Wren X")),
+    }
+  })
+}
+
+test "a long header starts a copy, even with each line in a paragraph" with scenarios {
+  header = "From: Ann Lee\n{"Cc: Bob\n".repeat(10)}Subject: May Day"
+  with_tool(() => {
+    expect after_own_reply(paragraphs("Cooper's Hawk, 0\n{header}\n{may_day}"), as_html)
+      == CommandResult { stdout: without_hawk }
+  })
+}
+
 // The model has few of each thing, so that messages often overlap. Each is in its printed order.
 type Who = ann | bob
 type Place = kent | york
