@@ -72,7 +72,7 @@ However a list is spaced:
 
 **Copies of old messages**
 - A message is a reply if it has In-Reply-To or References, even one that names no Message-ID.
-- A From line starts a copy if a Subject line is among the next 11. A line of underscores directly above it is part of the copy.
+- A From line starts a copy if a Subject line is among the next 11, not counting the blank lines around HTML paragraphs (rule 7). A line of underscores directly above it is part of the copy.
 - A "wrote:" line that's itself quoted starts no copy, so the lines below it are read.
 - An attachment with no checklist above its copy is reported like any other that has none.
 

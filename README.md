@@ -76,6 +76,9 @@ Otherwise send each new checklist as a new message, since a reply replaces the o
 
 No rule can recognize every copy. One that starts in any other way, as in another language, is read as your own lines, and can bring back a bird that you retracted. Delete such a copy before you send.
 
+## Mail that's only HTML
+It's read as the lines that a reader would see. A `<p>` has a blank line above and below it. Line breaks are kept in `<pre>`, and under a `white-space` style that keeps them, such as `pre-wrap`.
+
 ## Limits
 - A resend is always from the same address. The same list from an observer's other address is another observer's checklist, and can bring back a bird that they retracted.
 - A reply to an empty message is still a correction if none of its lines has its own county and date, though `Owl, 1` can take them from that message. The same birds in a new message are then no resend of it.

@@ -1,5 +1,6 @@
 // Some mail programs copy an old message below a new one, with no ">" marks. This takes it off.
 import unicode
+import ./html_text
 
 // Returns each piece of a body without the copy, which runs on through any later pieces.
 pub fn trim_body(pieces: [Text], is_reply: Bool) -> List<Text> {
@@ -19,7 +20,7 @@ pub fn trim_attachment(text: Str) -> Text {
 
 // Returns how many lines come before any copy.
 fn count_own(written: [Str], is_reply_body: Bool) -> Size {
-  lines = written.map(text => unicode.trim(text.trim_prefix("\u{feff}")))
+  lines = written.map(text => trimmed(text))
   var end = 0
   while end < lines.size {
     if is_divider(lines[end]) or (is_reply_body and starts_with_attribution(lines[end..])) { break }
@@ -27,7 +28,7 @@ fn count_own(written: [Str], is_reply_body: Bool) -> Size {
   }
 
   // A Subject line further down belongs to that copy, and can't make a header of a line above it.
-  above = lines.first_items(end + 1)
+  above = written.first_items(end + 1)
   for at in 0..end {
     if not starts_with_header(above[at..]) { continue }
     return if at > 0 and is_rule(lines[at - 1]) { at - 1 } else { at }
@@ -36,6 +37,8 @@ fn count_own(written: [Str], is_reply_body: Bool) -> Size {
   if 0 < end < lines.size and is_wrapped_attribution(lines[end - 1], lines[end]) { return end - 1 }
   end
 }
+
+fn trimmed(written: Str) -> Str { unicode.trim(written.trim_prefix("\u{feff}")) }
 
 // Whether these are the two halves of a line like "On 1 May 2027, Ann Lee <ann@x.org> wrote:".
 pub fn is_wrapped_attribution(first: Str, second: Str) -> Bool {
@@ -64,10 +67,22 @@ fn starts_with_attribution(lines: [Str]) -> Bool {
 }
 
 // Outlook puts the old message below a copy of its header. A forward looks the same.
-fn starts_with_header(lines: [Str]) -> Bool {
-  header_lines = 12
-  lines[0].trim_prefix("*").starts_with("From:")
-    and lines.first_items(header_lines).any(text => text.trim_prefix("*").starts_with("Subject:"))
+fn starts_with_header(written: [Str]) -> Bool {
+  if not is_field(written[0], "From:") { return false }
+  var lines_left = 12
+  for text in written {
+    if is_field(text, "Subject:") { return true }
+
+    // Putting each line of a header in an HTML paragraph mustn't take the Subject out of reach.
+    if not html_text.is_margin(text) { lines_left -= 1 }
+    if lines_left == 0 { break }
+  }
+
+  false
+}
+
+fn is_field(written: Str, label: Str) -> Bool {
+  trimmed(written).trim_prefix("*").starts_with(label)
 }
 
 // Outlook draws this between the reply and that header.

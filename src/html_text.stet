@@ -2,115 +2,189 @@
 import html
 import html/appearance { StyleSheet }
 
-type Role = hidden | quotation | block | preformatted | line_break | cell | in_line
+type Role = hidden | quotation | paragraph | block | preformatted | line_break | cell | in_line
 
 table role_of(tag: Str) -> Role {
   "style" or "script" or "title" or "s" or "strike" or "del" => :hidden
-  "blockquote"                                 => :quotation
-  "p" or "div" or "li" or "tr" or "hr" or "ul" or "ol" or "table" => :block
+  "blockquote" => :quotation
+  "p"          => :paragraph
+  "div" or "li" or "tr" or "hr" or "ul" or "ol" or "table" => :block
   "h1" or "h2" or "h3" or "h4" or "h5" or "h6" => :block
-  "pre"                                        => :preformatted
-  "br"                                         => :line_break
-  "td" or "th"                                 => :cell
-  else                                         => :in_line
+  "pre"        => :preformatted
+  "br"         => :line_break
+  "td" or "th" => :cell
+  else         => :in_line
 }
+
+fn Role.is_in_line(self) -> Bool { self is :hidden | :line_break | :in_line }
+
+// The blank line above or below a paragraph has a form feed, to tell it from one that was typed.
+const margin: Str = "\u{c}"
+
+pub fn is_margin(written: Str) -> Bool { written.ends_with(margin) and written.is_blank() }
 
 // Returns the lines that a reader would see, without any that are struck out, and with a ">" line
 // in place of each quotation.
 pub fn of(source: Str) -> Text {
-  var text = "", is_line_open = false, nesting = Nesting {}
+  var page = Page {}
   for token in html.tokenizer(source) {
-    was_hidden = nesting.is_hidden()
-    role = match token {
-      :start(tag) => {
-        nesting.start(tag)
-        role_of(tag.name)
-      }
-      :end(name) => {
-        nesting.end(name)
-        role_of(name)
-      }
-      :comment(_) => continue
-      :text(run) => {
-        if nesting.open.has("style") { nesting.sheet.add(run) }
-        if was_hidden { continue }
-        text.add(if nesting.open.has("pre") { run } else { run.replace("\n", " ") })
-        if not run.is_blank() { is_line_open = true }
-        continue
-      }
+    match token {
+      :start(tag) => page.start(tag)
+      :end(name) => page.end(name)
+      :text(run) => page.add(run)
+      :comment(_) => {}
     }
-
-    opens_quotation = token is :start(_) and not was_hidden
-    separator: Str = match role {
-      :quotation => if opens_quotation { "\n>\n" } else { "\n\n" }
-      :block | :preformatted => if is_line_open { "\n" } else { "" }
-      :line_break => "\n"
-      :cell => " "
-      :hidden | :in_line => ""
-    }
-
-    text.add(separator)
-    if separator.ends_with("\n") { is_line_open = false }
   }
 
-  text
+  page.text
 }
 
-// The elements that are open at one point of a page. `hiding_tags` counts those whose tag hides
-// their text, and `styled` is the outermost one whose style does.
-type Nesting {
-  open: Elements = Elements {},
-  hiding_tags: Int = 0,
-  styled: Styled? = none,
+// What the styles of an element, and of those around it, do to its text.
+data Look { is_displayed: Bool = true, is_struck: Bool = false, keeps_line_breaks: Bool = false }
+
+fn Look.hides(self) -> Bool { not @is_displayed or @is_struck }
+
+// `blocks` counts the blocks and cells that it's in, and itself if it's one.
+data Element { name: Text, role: Role = :in_line, look: Look = Look {}, blocks: Int = 0 }
+
+// A page that's been read up to one point. `open` is the elements around that point, below one
+// that stands for the page, and `depths` says where those of each name are in it. `hiding` counts
+// the tags that hide their text, which they do up to their own end tags, however they're nested.
+type Page {
+  text: Text = "",
+  is_line_open: Bool = false,
+  open: List<Element> = [Element { name: "" }],
+  depths: Map<Text, List<Size>> = Map(),
+  hiding: Tally = Tally {},
   sheet: StyleSheet = StyleSheet.new(),
 }
 
-fn Nesting.is_hidden(self) -> Bool { @hiding_tags > 0 or @styled is not none }
+fn Page.innermost(self) -> read Element { @open[@open.size - 1] }
 
-fn Nesting.start(edit self, tag: html.Tag) {
-  if @styled is some(element) and element.is_ended_by(tag.name) { @styled = none }
+fn Page.depth_of(self, name: Str) -> Size? { (try @depths.get(name)).last() }
+
+fn Page.is_hidden(self) -> Bool { @hiding.total > 0 or @innermost().look.hides() }
+
+fn Page.add(edit self, run: Str) {
+  if @hiding.has("style") { return @sheet.add(run) }
+  if @is_hidden() { return }
+  @text.add(if @innermost().look.keeps_line_breaks { run } else { run.replace("\n", " ") })
+  if not run.is_blank() { @is_line_open = true }
+}
+
+fn Page.start(edit self, tag: html.Tag) {
+  @close_before(tag.name)
+  element = @element_for(tag)
+  if element.role is :quotation and not @is_hidden() {
+    @add_break("\n>\n")
+  } else {
+    @add_edge(element)
+  }
+
   if html.is_void(tag.name) { return }
-  @open.add(tag.name)
-  if role_of(tag.name) is :hidden | :quotation { @hiding_tags += 1 }
-  if edit @styled is some(element) { return element.inside.add(tag.name) }
+  if element.role is :hidden | :quotation { @hiding.add(tag.name) }
+  @depths.get_or_insert(tag.name, []).push(@open.size)
+  @open.push(element)
+}
 
+fn Page.element_for(self, tag: html.Tag) -> Element {
+  outer = @innermost()
+  role = role_of(tag.name)
   of_class = @sheet.style_for(tag.name, tag.get("class") else "")
   style = appearance.read_style(tag.get("style") else "", tag.get("hidden"), of_class)
-  if style.is_struck or style.is_displayed == false { @styled = Styled { name: tag.name } }
-}
+  look = Look {
+    is_displayed: outer.look.is_displayed and style.is_displayed != false,
+    is_struck: outer.look.is_struck or style.is_struck,
+    keeps_line_breaks: style.keeps_line_breaks
+      else (role is :preformatted or outer.look.keeps_line_breaks),
+  }
 
-// An end tag that closes nothing is ignored, as it is by a browser.
-fn Nesting.end(edit self, name: Str) {
-  if not @open.close(name) { return }
-  if role_of(name) is :hidden | :quotation { @hiding_tags -= 1 }
-  if edit @styled is some(element) and not element.inside.close(name) { @styled = none }
-}
-
-type Styled { name: Text, inside: Elements = Elements {} }
-
-// Some elements need no end tag, and end where the next one starts.
-fn Styled.is_ended_by(self, next: Str) -> Bool {
-  match @name {
-    "p" => role_of(next) is :block | :quotation | :preformatted
-    "li" => next == "li" and not @inside.has("ul") and not @inside.has("ol")
-    "tr" => next == "tr" and not @inside.has("table")
-    "td" | "th" => next is "td" | "th" | "tr" and not @inside.has("table")
-    else => false
+  Element {
+    name: tag.name,
+    role,
+    look,
+    blocks: outer.blocks + if role.is_in_line() { 0 } else { 1 },
   }
 }
 
+fn Page.end(edit self, name: Str) {
+  @hiding.remove(name)
+  depth = @depth_of(name)
+    else return @add_edge(Element { name, role: role_of(name), look: @innermost().look })
+
+  // A misplaced end tag, as in <b><pre></b>, doesn't end a block unless it has a style to end.
+  element = @open[depth]
+  is_misplaced = element.role.is_in_line() and element.blocks < @innermost().blocks
+  if not is_misplaced or element.look != @open[depth - 1].look { @close_from(depth) }
+}
+
+// Some elements need no end tag, and end where the next one starts.
+fn Page.close_before(edit self, next: Str) {
+  if not role_of(next).is_in_line() { @close_any(["p"], unless_in: []) }
+  match next {
+    "li" => @close_any(["li"], unless_in: ["ul", "ol"])
+    "td" | "th" => @close_any(["td", "th"], unless_in: ["table"])
+    "tr" => @close_any(["td", "th", "tr"], unless_in: ["table"])
+    else => {}
+  }
+}
+
+// Closes the innermost element of each name, unless one of `unless_in` is open inside it. Nor does
+// that end a style inside it that hides text, as in <p><font hidden><div>.
+fn Page.close_any(edit self, names: [Str], unless_in: [Str]) {
+  for name in names {
+    depth = @depth_of(name) else continue
+    if unless_in.any(other => @depth_of(other) is some(inner) and inner > depth) { continue }
+    if @open[depth].look.hides() or not @innermost().look.hides() { @close_from(depth) }
+  }
+}
+
+fn Page.close_from(edit self, depth: Size) {
+  while @open.size > depth and @open.pop() is some(element) {
+    @depths[element.name].pop()
+    @add_edge(element)
+  }
+}
+
+// Adds what parts an element's text from the text above or below it.
+fn Page.add_edge(edit self, element: Element) {
+  match element.role {
+    :quotation => @add_break("\n\n")
+    :paragraph => {
+      @end_line()
+      if element.look.is_displayed { @add_break("{margin}\n") }
+    }
+    :block | :preformatted => @end_line()
+    :line_break => @add_break("\n")
+    :cell => @text.push(' ')
+    :hidden | :in_line => {}
+  }
+}
+
+fn Page.end_line(edit self) {
+  if @is_line_open { @add_break("\n") }
+}
+
+fn Page.add_break(edit self, separator: Str) {
+  @text.add(separator)
+  @is_line_open = false
+}
+
 // How many elements of each name have started and not ended.
-type Elements { counts: Map<Text, Int> = Map() }
+type Tally { counts: Map<Text, Int> = Map(), total: Int = 0 }
 
-fn Elements.has(self, name: Str) -> Bool { (@counts.get(name) else 0) > 0 }
+fn Tally.has(self, name: Str) -> Bool { (@counts.get(name) else 0) > 0 }
 
-fn Elements.add(edit self, name: Str) { @counts.increment(name) }
+fn Tally.add(edit self, name: Str) {
+  @counts.increment(name)
+  @total += 1
+}
 
-// Returns whether there was one to close.
-fn Elements.close(edit self, name: Str) -> Bool {
-  if not @has(name) { return false }
+// An end tag that closes nothing is ignored, as it is by a browser.
+fn Tally.remove(edit self, name: Str) {
+  if not @has(name) { return }
   @counts[name] -= 1
-  true
+  @total -= 1
 }
 
 test "lines end where a browser would end them" {

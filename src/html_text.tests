@@ -49,6 +49,7 @@ test "a style ends with its element, even if the end tag is left out" {
     "<ul><li {struck}>Owl<ul><li>Wren</ul><li>Jay</ul>",
     "<table><tr {struck}><td>Owl<tr><td>Jay</table>",
     "<table><tr><td {struck}>Owl<td>Jay</table>",
+    "<table><tr><td><p {struck}>Owl<td>Jay</table>",
   )
 
   expect of(source).words().list() == ["Jay"]
@@ -131,4 +132,19 @@ test "a page has the lines and blank lines that a reader sees" (steps: List<Step
   }
 
   expect tidied(of(source)) == plain.text
+}
+
+test "badly nested tags don't end a style early" {
+  expect tidied(of("<b><pre>Hawks</b>\nOsprey, 1</pre>")) == "Hawks\nOsprey, 1"
+  source = each(
+    "<p><font hidden><div>Owl</div></font></p>Jay",
+    "<b hidden><div>Owl</b>Jay</div>",
+    "<div><s>Owl</div>Wren</s>Jay",
+  )
+
+  expect tidied(of(source)) == "Jay"
+}
+
+test "a paragraph that isn't displayed leaves no blank line" {
+  expect tidied(of("<div>Jay, 1</div><p hidden>Owl, 1</p>Wren X")) == "Jay, 1\nWren X"
 }
