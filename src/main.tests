@@ -1243,6 +1243,45 @@ test "a long header starts a copy, even with each line in a paragraph" with scen
   })
 }
 
+test "an element that's shown on lines of its own isn't joined to the next" with scenarios {
+  tag = each("center", "section", "dt", "dd")
+  page = "{divs(kent)}Blue Jay, 3<{tag}>Hawks</{tag}>Osprey, 1"
+  with_tool(() => {
+    expect merged([email(ann, "a", page, as_html)]) == CommandResult {
+      exit_code: 1,
+      stdout: without_hawk,
+      stderr: notice_for(1, unreadable("Hawks")),
+    }
+  })
+}
+
+test "a line that's hidden isn't counted" with scenarios {
+  hidden = each(
+    `<div style="visibility:hidden">Owl, 1</div>`,
+    "<template>Owl, 1</template>",
+    "<p id=z>Owl, 1</p>",
+  )
+
+  page = "<style>#z\{display:none}</style>{divs(kent)}<div>Blue Jay, 3</div>{hidden}"
+  with_tool(() => {
+    expect merged([email(ann, "a", page, as_html)]) == CommandResult { stdout: only_jay }
+  })
+}
+
+test "headings and hidden lines are told from the birds on one page" with scenarios {
+  page = "<style>#z\{display:none}</style><div>County: Kent</div><div>Date: 2027-05-01</div>"
+    + "<center>Hawks</center>Osprey, 1<dl><dt>Jays</dt><dd>Blue Jay, 3</dd></dl>"
+    + `<div style="visibility:hidden">Owl, 1</div><template>Wren, 1</template>`
+    + "<p id=z>Heron, 1</p>"
+  with_tool(() => {
+    expect merged([email(ann, "a", page, as_html)]) == CommandResult {
+      exit_code: 1,
+      stdout: without_hawk,
+      stderr: notice_for(1, unreadable("Hawks")) + notice_for(1, unreadable("Jays")),
+    }
+  })
+}
+
 // The model has few of each thing, so that messages often overlap. Each is in its printed order.
 type Who = ann | bob
 type Place = kent | york
