@@ -58,6 +58,11 @@ However a list is spaced:
 - A line is in the middle of a list if its body or attachment has a heading or a species line above it, and a species line below it. Refused ones count for that, but not those in a quotation, a copy or a signature.
 - Names have no digits, commas or colons. Case, spaces, hyphens, apostrophes, full stops and a final "County" don't matter.
 
+**HTML**
+- A `<style>` applies only below itself, so one in a copy can't hide what's written above (rule 8).
+- A rule whose selector isn't followed hides nothing. But if it may show an element, and outranks the rule that hides it, the element is read.
+- A block that isn't displayed still ends a line, but such a `<p>` leaves no blank line.
+
 **Resends with a new Message-ID**
 - A message that would start a checklist is a resend if it has sightings, and just the same ones as the message that started an earlier checklist from that address.
 - A line with a count of 0, or one that's refused, isn't a sighting, so it makes no difference to that. Nor does a heading with no line below it.

@@ -77,7 +77,19 @@ Otherwise send each new checklist as a new message, since a reply replaces the o
 No rule can recognize every copy. One that starts in any other way, as in another language, is read as your own lines, and can bring back a bird that you retracted. Delete such a copy before you send.
 
 ## Mail that's only HTML
-It's read as the lines that a reader would see. A `<p>` has a blank line above and below it. Line breaks are kept in `<pre>`, and under a `white-space` style that keeps them, such as `pre-wrap`.
+It's read as the lines that a reader would see. Every element that's normally shown on lines of its own ends a line, and a `<p>` has a blank line above and below it. Line breaks are kept in `<pre>`. Text isn't read in `<s>`, `<strike>` or `<del>`, under the `hidden` attribute, or in an element that isn't shown, such as `<template>`.
+
+No rule can follow every style. These are followed, in an element's `style` attribute, and in a `<style>` above it with one of these selectors:
+
+| Style | Effect | Selectors |
+|-|-|-|
+| `display: none` | isn't read | `*`, `p`, `.old`, `#z`, `p.old`, `p#z` |
+| `visibility: hidden` or `collapse` | isn't read, apart from anything inside it that has another value | the same |
+| `text-decoration: line-through` | isn't read | `.old`, `p.old` |
+| `white-space: pre`, `pre-wrap`, `pre-line` or `break-spaces` | keeps line breaks, until `normal` or `nowrap` | the same |
+| `display: block` and the like | ends a line | the same |
+
+Rules that hide and show are ranked as in a browser, on a wide screen, so those for print or for a phone don't count. Text that's hidden in any other way is counted, as it is under `opacity: 0`, `font-size: 0`, white on white, a selector such as `div p`, or a linked style sheet.
 
 ## Limits
 - A resend is always from the same address. The same list from an observer's other address is another observer's checklist, and can bring back a bird that they retracted.

@@ -1,22 +1,40 @@
 // The text of a message that was sent only as HTML, as some phones do.
 import html
-import html/appearance { StyleSheet }
+import ./html_styles { Styles }
 
-type Role = hidden | quotation | paragraph | block | preformatted | line_break | cell | in_line
+type Role =
+  | hidden
+  | struck
+  | quotation
+  | paragraph
+  | block
+  | preformatted
+  | line_break
+  | cell
+  | in_line
 
+// This follows the HTML standard's section on rendering.
 table role_of(tag: Str) -> Role {
-  "style" or "script" or "title" or "s" or "strike" or "del" => :hidden
-  "blockquote" => :quotation
-  "p"          => :paragraph
-  "div" or "li" or "tr" or "hr" or "ul" or "ol" or "table" => :block
+  "style" or "script" or "title" or "template" => :hidden
+  "datalist" or "iframe" or "noembed" or "noframes" => :hidden
+  "s" or "strike" or "del"           => :struck
+  "blockquote"                       => :quotation
+  "p"                                => :paragraph
+  "html" or "body" or "div" or "center" or "address" or "hr" => :block
+  "main" or "section" or "article" or "aside" or "nav" or "search" => :block
+  "header" or "footer" or "hgroup" or "figure" or "figcaption" => :block
   "h1" or "h2" or "h3" or "h4" or "h5" or "h6" => :block
-  "pre"        => :preformatted
-  "br"         => :line_break
-  "td" or "th" => :cell
-  else         => :in_line
+  "ul" or "ol" or "menu" or "dir" or "li" or "dl" or "dt" or "dd" => :block
+  "table" or "caption" or "thead" or "tbody" or "tfoot" or "tr" => :block
+  "form" or "fieldset" or "legend" or "optgroup" or "option" => :block
+  "details" or "summary" or "dialog" => :block
+  "pre" or "listing" or "xmp" or "plaintext" or "textarea" => :preformatted
+  "br"                               => :line_break
+  "td" or "th"                       => :cell
+  else                               => :in_line
 }
 
-fn Role.is_in_line(self) -> Bool { self is :hidden | :line_break | :in_line }
+fn Role.is_in_line(self) -> Bool { self is :hidden | :struck | :line_break | :in_line }
 
 // The blank line above or below a paragraph has a form feed, to tell it from one that was typed.
 const margin: Str = "\u{c}"
@@ -40,9 +58,14 @@ pub fn of(source: Str) -> Text {
 }
 
 // What the styles of an element, and of those around it, do to its text.
-data Look { is_displayed: Bool = true, is_struck: Bool = false, keeps_line_breaks: Bool = false }
+data Look {
+  is_displayed: Bool = true,
+  is_visible: Bool = true,
+  is_struck: Bool = false,
+  keeps_line_breaks: Bool = false,
+}
 
-fn Look.hides(self) -> Bool { not @is_displayed or @is_struck }
+fn Look.hides(self) -> Bool { not @is_displayed or not @is_visible or @is_struck }
 
 // `blocks` counts the blocks and cells that it's in, and itself if it's one.
 data Element { name: Text, role: Role = :in_line, look: Look = Look {}, blocks: Int = 0 }
@@ -56,19 +79,34 @@ type Page {
   open: List<Element> = [Element { name: "" }],
   depths: Map<Text, List<Size>> = Map(),
   hiding: Tally = Tally {},
-  sheet: StyleSheet = StyleSheet.new(),
+  styles: Styles = Styles(),
+  media: Text = "",  // what the latest <style> is for, such as "print"
 }
 
 fn Page.innermost(self) -> read Element { @open[@open.size - 1] }
 
 fn Page.depth_of(self, name: Str) -> Size? { (try @depths.get(name)).last() }
 
+fn Page.is_open_inside(self, name: Str, depth: Size) -> Bool {
+  @depth_of(name) is some(inner) and inner > depth
+}
+
 fn Page.is_hidden(self) -> Bool { @hiding.total > 0 or @innermost().look.hides() }
 
 fn Page.add(edit self, run: Str) {
-  if @hiding.has("style") { return @sheet.add(run) }
-  if @is_hidden() { return }
-  @text.add(if @innermost().look.keeps_line_breaks { run } else { run.replace("\n", " ") })
+  if @hiding.has("style") {
+    if not @hiding.has("template") { @styles.add(run, @media) }
+    return
+  }
+
+  look = @innermost().look
+  if @is_hidden() {
+    // Text that's struck out or invisible still parts the lines around it.
+    if look.is_displayed and look.keeps_line_breaks and run.has('\n') { @end_line() }
+    return
+  }
+
+  @text.add(if look.keeps_line_breaks { run } else { run.replace("\n", " ") })
   if not run.is_blank() { @is_line_open = true }
 }
 
@@ -82,23 +120,29 @@ fn Page.start(edit self, tag: html.Tag) {
   }
 
   if html.is_void(tag.name) { return }
-  if element.role is :hidden | :quotation { @hiding.add(tag.name) }
+  if tag.name == "style" { @media = tag.get("media") else "" }
+  if element.role is :hidden | :struck | :quotation { @hiding.add(tag.name) }
   @depths.get_or_insert(tag.name, []).push(@open.size)
   @open.push(element)
 }
 
 fn Page.element_for(self, tag: html.Tag) -> Element {
   outer = @innermost()
-  role = role_of(tag.name)
-  of_class = @sheet.style_for(tag.name, tag.get("class") else "")
-  style = appearance.read_style(tag.get("style") else "", tag.get("hidden"), of_class)
+  style = @styles.of(tag)
+  usual = role_of(tag.name)
+  is_open = tag.name != "dialog" or tag.get("open") is not none
   look = Look {
-    is_displayed: outer.look.is_displayed and style.is_displayed != false,
+    is_displayed: outer.look.is_displayed
+      and usual is not :hidden
+      and (style.is_displayed else is_open),
+    is_visible: style.is_visible else outer.look.is_visible,
     is_struck: outer.look.is_struck or style.is_struck,
     keeps_line_breaks: style.keeps_line_breaks
-      else (role is :preformatted or outer.look.keeps_line_breaks),
+      else (usual is :preformatted or outer.look.keeps_line_breaks),
   }
 
+  is_made_block = style.is_block and look.is_displayed and usual is :in_line | :cell
+  role = if is_made_block { Role.block } else { usual }
   Element {
     name: tag.name,
     role,
@@ -114,27 +158,38 @@ fn Page.end(edit self, name: Str) {
 
   // A misplaced end tag, as in <b><pre></b>, doesn't end a block unless it has a style to end.
   element = @open[depth]
-  is_misplaced = element.role.is_in_line() and element.blocks < @innermost().blocks
+  is_misplaced = element.role is :struck | :in_line and element.blocks < @innermost().blocks
   if not is_misplaced or element.look != @open[depth - 1].look { @close_from(depth) }
 }
 
 // Some elements need no end tag, and end where the next one starts.
 fn Page.close_before(edit self, next: Str) {
-  if not role_of(next).is_in_line() { @close_any(["p"], unless_in: []) }
+  if not role_of(next).is_in_line() and next != "textarea" {
+    @close_any(["p"], unless_in: ["select"])
+  }
+
   match next {
-    "li" => @close_any(["li"], unless_in: ["ul", "ol"])
-    "td" | "th" => @close_any(["td", "th"], unless_in: ["table"])
-    "tr" => @close_any(["td", "th", "tr"], unless_in: ["table"])
+    "li" => @close_any(["li"], unless_in: ["ul", "ol", "menu", "dir"])
+    "dt" | "dd" => @close_any(["dt", "dd"], unless_in: ["dl"])
+    "option" => @close_any(["option"], unless_in: [])
+    "optgroup" => @close_any(["option", "optgroup"], unless_in: [])
+    "td" | "th" => @close_any(["caption", "td", "th"], unless_in: ["table"])
+    "tr" => @close_any(["caption", "td", "th", "tr"], unless_in: ["table"])
+    "thead" | "tbody" | "tfoot" =>
+      @close_any(["caption", "td", "th", "tr", "thead", "tbody", "tfoot"], unless_in: ["table"])
     else => {}
   }
 }
 
-// Closes the innermost element of each name, unless one of `unless_in` is open inside it. Nor does
-// that end a style inside it that hides text, as in <p><font hidden><div>.
+// Closes the innermost element of each name, unless a template or one of `unless_in` is open inside
+// it. Nor does that end a style inside it that hides text, as in <p><font hidden><div>.
 fn Page.close_any(edit self, names: [Str], unless_in: [Str]) {
   for name in names {
     depth = @depth_of(name) else continue
-    if unless_in.any(other => @depth_of(other) is some(inner) and inner > depth) { continue }
+    if @is_open_inside("template", depth) or unless_in.any(other => @is_open_inside(other, depth)) {
+      continue
+    }
+
     if @open[depth].look.hides() or not @innermost().look.hides() { @close_from(depth) }
   }
 }
@@ -157,7 +212,7 @@ fn Page.add_edge(edit self, element: Element) {
     :block | :preformatted => @end_line()
     :line_break => @add_break("\n")
     :cell => @text.push(' ')
-    :hidden | :in_line => {}
+    :hidden | :struck | :in_line => {}
   }
 }
 
