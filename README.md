@@ -107,14 +107,19 @@ Rules that hide and show are ranked as in a browser, on a wide screen, so those 
 - A message has no limit on its size, so crafted mail can slow a run until it's removed.
 
 ## What's proved
-Messages take effect one at a time, and a reply waits for its *parent*, the message that it answers. A *circle* is replies that answer each other, or a message that answers itself. A checklist *begins with* the sightings of its first message, which may have none. "A line with a count" means X or a count above 0.
+Messages take effect one at a time, and a reply waits for its *parent*, the message that it answers. A *circle* is replies that answer each other, or a message that answers itself. A checklist *begins with* the sightings of its first message, which may have none. "A line with a count" means X or a count above 0, and a *full line* has a county and a date too.
+
+**Replies to an empty message**
+- A reply to the sender's own message is made a new message exactly when it has a full line, and its parent was found to be empty. Nothing else about any message changes. The rules below are about the messages after that, so they don't call such a list a reply.
+- A message with a full line is never found empty. One with none always is, if it has a sender and answers no other message of theirs.
+- Outside a circle, a reply to the sender's own message is found empty only if its parent is. If it has no line with a count, it's empty exactly when its parent is.
 
 **The inbox**
 - A message whose Message-ID is already in the inbox changes nothing in it, nor any checklist or notice. Every other message is kept, and takes effect exactly once.
 - Resends apart, the next message to take effect is always the earliest that isn't waiting for its parent, with undated ones last. A reply comes after its parent, unless it's a resend or is itself part of a circle of replies.
 - A reply to the sender's own checklist, or to one of its resends or corrections, is applied to that checklist, unless it's in a circle and came first. Any other message with a sender is a resend, or else begins a new checklist, even if no checklist was found in it. In each case its Message-ID leads to that checklist from then on.
 - A message that isn't a correction is a resend exactly when it has sightings, and an earlier checklist from the same address began with just the same ones. A resend changes no checklist, and has every problem to report that its lines would have in a new one.
-- So sending a checklist's first message again, as a new message, brings back no retracted bird. That doesn't cover a list that first came in a reply to the observer's own message, even one with no list in it. Sending that list again can bring a bird back (see REVIEWS.md).
+- So sending a checklist's first message again, as a new message, brings back no retracted bird. That holds too if either one replies to an empty message. It doesn't cover a list that first came as a correction.
 - Nothing else takes effect between a checklist's first message and its resends, unless one of them is in a circle and answers another message of its sender's.
 - A checklist changes in no other way, and never changes hands.
 
@@ -146,10 +151,12 @@ Messages take effect one at a time, and a reply waits for its *parent*, the mess
 ## What's only tested
 The proofs start from messages that have been read, and end before anything is printed. They say nothing of a run that crashes or never ends. So these are only tested:
 
-- reading the mbox, headers, bodies and attachments, and leaving out a copy of an old message
-- finding the lines in a message and what each one says, and deciding that two spellings are one name
+- reading the mbox, headers, bodies, HTML and attachments, and leaving out a copy of an old message
+- finding the lines in a message, what each one says and which are reported as mistyped, and deciding that two spellings are one name
 - reading the club's list: splitting its lines, passing each one on, finding the species above a form, which line is at fault, and that it has a county and a species
 - that every message has its names looked up, and that writing another name from the same line then leaves the year lists the same
+- whether a message is empty if it's in a circle, or if its lines could take a county or date from an empty one
+- that a list gives the same output in reply to an empty message as in a new one, which is proved only in the parts above
 - that the checklists come out the same whether corrections reply to a checklist or to its resend, which is proved only in the parts above
 - that just one message of a circle, its earliest, goes ahead of its parent, and that putting messages in order ends
 - that a zero or a move that changes nothing is reported
@@ -157,6 +164,6 @@ The proofs start from messages that have been read, and end before anything is p
 - the order of a checklist's lines, and how often a repeated one appears
 - that the command passes the inbox to the merge and its result to the year lists, and all that it prints, including the notices and exit codes
 
-Four tests compare the whole program with a plain model on generated inboxes, with resends, copies, lines that inherit a county or date, moves and their notices. Two of them have a club list, and mix the names of its lines. Another adds a resend to a thread whose dates are in any order, and expects the same checklist. Scripts run a million sightings, 60,000 resends with new Message-IDs, a list of 20,000 names and a thread of 50,000 corrections through it.
+Five tests compare the whole program with a plain model on generated inboxes, with resends, empty messages, copies, lines that inherit a county or date, moves and their notices. Two of them have a club list, and mix the names of its lines. Another adds a resend to a thread whose dates are in any order, and expects the same checklist. Generated pages and style sheets are compared with the lines that a reader would see. Scripts run a million sightings, 60,000 resends with new Message-IDs, a list of 20,000 names, threads of 50,000 corrections and of 50,000 empty messages, and a page with 50,000 style rules through it.
 
 A few things that only a bug could break are checked as it runs, and would stop it, such as that a message that's still waiting has a parent, and that a circle isn't empty.

@@ -1,4 +1,5 @@
 # Reviews
+Bugs 1 to 4 are mended, and a mistyped line in the middle of double-spaced mail is now reported. The owner has decided that a resend is always from the same address.
 
 ## 2027-01-07, after "Recognize a resend that has a new Message-ID"
 Two bugs, both seen in the built program.
