@@ -63,7 +63,6 @@ fn find(messages: [Message]) -> List<Bool> {
   // No resend is part of a draft, so each message can be in a group of its own.
   turns = order.of(messages, List.filled_by(messages.size, at => Size(at)))
   for step, at in turns {
-    invariant is_empty.size == messages.size and is_done.size == messages.size
     invariant every other in 0..messages.size { is_done[other] == turns[..step].has(other) }
     invariant every _, draft in draft_of { draft < drafts.size }
     invariant every other in 0..messages.size {
