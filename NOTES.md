@@ -1,7 +1,7 @@
 # Notes
 
 ## Open questions about the spec
-None.
+- Should a list that takes its county and date from an empty message be one that can be resent? The ticket leaves such a reply a correction, so the same birds in a new message start another checklist, with any that were retracted. README.md gives that as a limit.
 
 ## Rules that must always hold
 1. Sending a message again changes nothing: of the messages that share a Message-ID, only the first is read.

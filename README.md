@@ -119,7 +119,7 @@ Messages take effect one at a time, and a reply waits for its *parent*, the mess
 - Resends apart, the next message to take effect is always the earliest that isn't waiting for its parent, with undated ones last. A reply comes after its parent, unless it's a resend or is itself part of a circle of replies.
 - A reply to the sender's own checklist, or to one of its resends or corrections, is applied to that checklist, unless it's in a circle and came first. Any other message with a sender is a resend, or else begins a new checklist, even if no checklist was found in it. In each case its Message-ID leads to that checklist from then on.
 - A message that isn't a correction is a resend exactly when it has sightings, and an earlier checklist from the same address began with just the same ones. A resend changes no checklist, and has every problem to report that its lines would have in a new one.
-- So sending a checklist's first message again, as a new message, brings back no retracted bird. That holds too if either one replies to an empty message. It doesn't cover a list that first came as a correction.
+- So sending a checklist's first message again, as a new message, brings back no retracted bird. That holds too if either one replies to a message that was found empty. It doesn't cover a list that first came as a correction.
 - Nothing else takes effect between a checklist's first message and its resends, unless one of them is in a circle and answers another message of its sender's.
 - A checklist changes in no other way, and never changes hands.
 
