@@ -1,6 +1,6 @@
 # County Bird Checklist Merger
 
-Reads a bird club's inbox, exported as mbox, and prints each county's year list, with the date each species was first seen and by whom. Resends are dropped, even with a new Message-ID, and observers fix mistakes by replying to their own checklists.
+Reads a bird club's inbox, exported as mbox, and prints each county's year list, with the date each species was first seen and by whom. A *duplicate*, which is a message whose Message-ID has been seen, is dropped. So is a checklist that's resent with a new Message-ID, and observers fix mistakes by replying to their own checklists.
 
 ## Running it
 Build it with `stet build`, and then:
@@ -51,7 +51,7 @@ Put a checklist in the message, or attach it as a text file. Write anything else
     Blue Jay, 3
     Osprey, X, 2027-04-28
 
-Every species needs a count, or `X` if you didn't count. A line may end with a date of its own. A heading may be bold, since asterisks in it are ignored, but a species line with asterisks isn't counted.
+Every species needs a count, or `X` if you didn't count. Dates are written as YYYY-MM-DD, and a line may end with one of its own. A heading may be bold, since asterisks in it are ignored, but a species line with asterisks isn't counted.
 
 To correct a checklist, reply to it from the same address, with just the lines that change:
 
@@ -102,6 +102,13 @@ Rules that hide and show are ranked as in a browser, on a wide screen, so those 
 - Plain text is preferred to HTML, so a line that's struck out only in the HTML is counted.
 - Without `--names`, a misspelling is another species or county, and "Love, x" is a bird. With it, "Love, x" is an unknown bird, but is still a species line, so a reply that has it doesn't move the whole checklist.
 - Copies are taken off before names are looked up. So a species line can be taken for the start of one if its name begins with "-- Original message", or with "On " just above a "wrote:" line, even if that name is in the club's list.
+- The old file, attached again to a reply, or to a forward that's marked as a reply, undoes earlier corrections. There's no notice, unless a 0 in the same message retracts one of its birds, or a heading in the file moves one back.
+- Next week's list, sent as a reply, moves last week's birds with no notice if each line has a date. A reply that's just a date and a photo of the list moves the whole checklist.
+- A correction that's typed into the quotation or the copy isn't read, and there's no notice if the reply has other checklist lines.
+- Corrections take effect in the order of their Date headers, so a wrong or unreadable one can let an old correction overrule a later one, with no notice.
+- A mistyped year puts the birds on that year's list with no notice, even if it's in the future.
+- A member who passes on another's attached list is credited with its birds, with no notice.
+- A message with an X-IMAP header is taken for a mail server's record of its folder, and is dropped with no notice.
 - The sender is whoever the From header names, and the tool can't tell if that's forged. Mail has to come straight from the observers, and not through a mailing list that rewrites From. Its members would be one observer, and could retract each other's birds.
 - A Content-Length header is trusted, so a false one can hide the next message. Compact a folder before you export it, or messages that are marked as deleted still count.
 - A message has no limit on its size, so crafted mail can slow a run until it's removed.
