@@ -1,3 +1,5 @@
+import ./test_mail { divs }
+
 fn parsed(bytes: [u8]) -> Message { read(bytes, Origin { file: "inbox", number: 1 }) }
 
 // The message's species lines, and then its problems.
@@ -176,12 +178,7 @@ fn Piece.text(self) -> Text { @phrases.map(phrase => "{phrase.text}\n").join("")
 fn Piece.part(self, below: Str = "") -> Text {
   text = "{@text()}{below}"
   if not @is_html { return "Content-Type: text/plain; charset=utf-8\n\n{text}" }
-  lines = text.lines().map(written => {
-    if written.starts_with(">") { return "<blockquote>{written[1..]}</blockquote>" }
-    "<div>{written.replace("<", "&lt;")}<br></div>"
-  })
-
-  "Content-Type: text/html; charset=utf-8\n\n{lines.join("")}"
+  "Content-Type: text/html; charset=utf-8\n\n{divs(text)}"
 }
 
 fn Piece.file(self, below: Str = "") -> Text {

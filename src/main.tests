@@ -2,23 +2,16 @@
 import tasks
 import time
 import server/scenarios { CommandResult, run_command, start_command, write_file }
+import ./end_to_end/helpers {
+  after_own_reply, all_of_may_day, ann, ann_wrote, anns_jay, anns_jay_and_owl, bob, damaged,
+  jay_and_owl, kent, may_day, merged, merged_with_names, moved_from_kent, no_checklist,
+  not_a_correction, nothing_to_retract, notice_for, only_jay, only_jay_and_osprey, osprey_in_sussex,
+  unknown_notice, unreadable,
+}
 import ./line
+import ./test_mail { as_html, as_multipart, divs, email, on_day, paragraphs, reply }
 
 fn with_tool(scene: fn()) { scenarios.run(main, autostart: false, scene) }
-
-// One message of an mbox file. `headers` is any other header lines.
-fn email(sender: Str, id: Str, body: Str, headers: Str = "") -> Text {
-  "From - Sat May  1 09:00:00 2027\nFrom: {sender}\nMessage-ID: <{id}>\n{headers}\n{body}\n\n"
-}
-
-const ann: Str = "Ann Lee <ann@x.org>"
-const bob: Str = "Bob <bob@x.org>"
-const kent: Str = "County: Kent\nDate: 2027-05-01\n"
-
-fn merged(messages: [Text], arguments: Str = "") -> CommandResult {
-  write_file("inbox", messages.join(""))
-  run_command("inbox {arguments}")
-}
 
 test "checklists are merged into a list for each county and year" with scenarios {
   with_tool(() => {
@@ -131,12 +124,11 @@ test "a Message-ID that's been seen changes nothing, in any file" with scenarios
 
 test "the first copy of a Message-ID is the one that's read, even if it's damaged" with scenarios {
   with_tool(() => {
-    cut_short =
-      email(ann, "1", "--b\n\n{kent}Jay, 1", "Content-Type: multipart/mixed; boundary=b\n")
+    cut_short = email(ann, "1", "--b\n\n{kent}Jay, 1", as_multipart)
     expect merged([cut_short, email(ann, "1", "{kent}Jay, 1\nOwl, 1")]) == CommandResult {
       exit_code: 1,
       stdout: "Kent 2027: 1 species\n2027-05-01  Jay  Ann Lee\n",
-      stderr: "birdlist: inbox: message 1 from ann@x.org: damaged or cut short, so lines may be missing or wrong\n",
+      stderr: notice_for(1, damaged),
     }
   })
 }
@@ -147,7 +139,7 @@ test "an inbox that stops in the middle of a line is reported" with scenarios {
     expect merged([whole.trim_suffix("2, 2027-05-09\n\n")]) == CommandResult {
       exit_code: 1,
       stdout: "Kent 2027: 1 species\n2027-05-01  Jay  Ann Lee\n",
-      stderr: "birdlist: inbox: message 1 from ann@x.org: damaged or cut short, so lines may be missing or wrong\n",
+      stderr: notice_for(1, damaged),
     }
   })
 }
@@ -189,10 +181,6 @@ test "a missing Message-ID isn't one that's been seen" with scenarios {
   })
 }
 
-fn reply(sender: Str, id: Str, parent: Str, body: Str, headers: Str = "") -> Text {
-  email(sender, id, body, "In-Reply-To: <{parent}>\n{headers}")
-}
-
 test "a retraction passes the first-seen date on, and the last one removes the species"
     with scenarios {
   with_tool(() => {
@@ -231,11 +219,8 @@ test "someone else's reply retracts nothing, but may be their own checklist" wit
     expect result == CommandResult {
       exit_code: 1,
       stdout: "Kent 2027: 2 species\n2027-05-01  Jay  Ann Lee\n2027-05-01  Owl  Bob\n",
-      stderr: """
-        birdlist: inbox: message 2 from bob@x.org: "In-Reply-To: <a>": retracts nothing, since it isn't a reply to a checklist of the sender's
-        birdlist: inbox: message 2 from bob@x.org: "Jay, 0": ignored, since there's no such sighting to retract
-
-        """,
+      stderr: notice_for(2, not_a_correction("a"), "bob")
+        + notice_for(2, nothing_to_retract("Jay, 0"), "bob"),
     }
   })
 }
@@ -319,37 +304,12 @@ test "a checklist that's written back and sent again is the same" (
   })
 }
 
-const may_day: Str = "County: Kent\nDate: 2027-05-01\nBlue Jay, 3\nCooper's Hawk, 1\nOsprey, 2"
-const ann_wrote: Str = "On Saturday, May 1, 2027, Ann Lee <ann@x.org> wrote:"
-
-const without_hawk: Str =
-  "Kent 2027: 2 species\n2027-05-01  Blue Jay  Ann Lee\n2027-05-01  Osprey    Ann Lee\n"
-
-fn with_hawk(date: Str) -> Text {
-  """
-    Kent 2027: 3 species
-    {date}  Blue Jay       Ann Lee
-    {date}  Cooper's Hawk  Ann Lee
-    {date}  Osprey         Ann Lee
-
-    """
-}
-
-fn after_own_reply(body: Str, headers: Str = "") -> CommandResult {
-  merged([email(ann, "a", may_day), reply(ann, "b", "a", body, headers)])
-}
-
-fn divs(text: Str) -> Text {
-  text.replace("<", "&lt;").lines().map(written => "<div>{written}<br></div>").join("")
-}
-
 test "a retraction holds above an unmarked copy" with scenarios {
   start = each(ann_wrote, "-------- Original message --------From: Ann Lee <ann@x.org>")
   body = "Cooper's Hawk, 0\n\n{start}\n\n{may_day}"
   with_tool(() => {
-    expect after_own_reply(body) == CommandResult { stdout: without_hawk }
-    expect after_own_reply(divs(body), "Content-Type: text/html\n")
-      == CommandResult { stdout: without_hawk }
+    expect after_own_reply(body) == CommandResult { stdout: only_jay_and_osprey }
+    expect after_own_reply(divs(body), as_html) == CommandResult { stdout: only_jay_and_osprey }
   })
 }
 
@@ -363,8 +323,8 @@ test "nobody is credited with the birds in a copy" with scenarios {
 
     expect result == CommandResult {
       exit_code: 1,
-      stdout: without_hawk,
-      stderr: "birdlist: inbox: message 2 from bob@x.org: no checklist was found\n",
+      stdout: only_jay_and_osprey,
+      stderr: notice_for(2, no_checklist, "bob"),
     }
   })
 }
@@ -374,7 +334,7 @@ test "a heading above a copy moves the checklist" with scenarios {
     "-------- Original message --------From: Ann Lee <ann@x.org> Date: 5/1/27 Subject: May Day"
   with_tool(() => {
     expect after_own_reply("Date: 2027-05-02\n{start}\n{may_day}")
-      == CommandResult { stdout: with_hawk("2027-05-02") }
+      == CommandResult { stdout: all_of_may_day("2027-05-02") }
   })
 }
 
@@ -397,8 +357,7 @@ test "an attachment is read after a body that ends with a copy" with scenarios {
     """
 
   with_tool(() => {
-    expect after_own_reply(body, "Content-Type: multipart/mixed; boundary=b\n")
-      == CommandResult { stdout: without_hawk }
+    expect after_own_reply(body, as_multipart) == CommandResult { stdout: only_jay_and_osprey }
   })
 }
 
@@ -406,16 +365,15 @@ test "a correction below a marked quotation is read" with scenarios {
   page = "{divs(ann_wrote)}<blockquote>{divs(may_day)}</blockquote><div>Cooper's Hawk, 0</div>"
   with_tool(() => {
     expect after_own_reply("{ann_wrote}\n\n> Cooper's Hawk, 1\n\nCooper's Hawk, 0")
-      == CommandResult { stdout: without_hawk }
-    expect after_own_reply(page, "Content-Type: text/html\n")
-      == CommandResult { stdout: without_hawk }
+      == CommandResult { stdout: only_jay_and_osprey }
+    expect after_own_reply(page, as_html) == CommandResult { stdout: only_jay_and_osprey }
   })
 }
 
 test "a checklist that isn't a reply is read below \"wrote:\"" with scenarios {
   with_tool(() => {
     expect merged([email(ann, "a", "I kept notes, and this is what I wrote:\n\n{may_day}")])
-      == CommandResult { stdout: with_hawk("2027-05-01") }
+      == CommandResult { stdout: all_of_may_day() }
   })
 }
 
@@ -423,18 +381,22 @@ test "a checklist that isn't a reply is read below \"wrote:\"" with scenarios {
 fn after_reply_with_picture(above: Str, below: Str) -> CommandResult {
   after_own_reply(
     "--b\n\n{above}\n--b\nContent-Type: image/jpeg\n\nxx\n--b\n\n{below}\n--b--",
-    "Content-Type: multipart/mixed; boundary=b\n",
+    as_multipart,
   )
 }
 
 test "a heading holds below a picture" with scenarios {
   notices = ["Blue Jay, 3", "Cooper's Hawk, 1", "Osprey, 2"].map(written => {
-    "birdlist: inbox: message 2 from ann@x.org: \"{written}\": taken as a correction, so a sighting was moved from Kent, 2027-05-01\n"
+    notice_for(2, moved_from_kent(written))
   })
 
   with_tool(() => {
     expect after_reply_with_picture("Date: 2027-05-09\nBlue Jay, 3", "Cooper's Hawk, 1\nOsprey, 2")
-      == CommandResult { exit_code: 1, stdout: with_hawk("2027-05-09"), stderr: notices.join("") }
+      == CommandResult {
+        exit_code: 1,
+        stdout: all_of_may_day("2027-05-09"),
+        stderr: notices.join(""),
+      }
   })
 }
 
@@ -442,8 +404,8 @@ test "a signature goes on below a picture" with scenarios {
   with_tool(() => {
     expect after_reply_with_picture("Cooper's Hawk, 0\n-- \nAnn", "Dover, 19901") == CommandResult {
       exit_code: 1,
-      stdout: without_hawk,
-      stderr: "birdlist: inbox: message 2 from ann@x.org: \"Dover, 19901\": not counted, since it's below the signature line\n",
+      stdout: only_jay_and_osprey,
+      stderr: notice_for(2, "\"Dover, 19901\": not counted, since it's below the signature line"),
     }
   })
 }
@@ -451,11 +413,11 @@ test "a signature goes on below a picture" with scenarios {
 test "a line that begins with \"On\" is reported like any other" with scenarios {
   with_tool(() => {
     expect after_own_reply("Date: 2027-05-02\nOn that day I saw only the 2 Ospreys").stdout
-      == with_hawk("2027-05-01")
+      == all_of_may_day()
     expect merged([email(ann, "a", "{may_day}\nOn the pond, 2 Mallards")]) == CommandResult {
       exit_code: 1,
-      stdout: with_hawk("2027-05-01"),
-      stderr: "birdlist: inbox: message 1 from ann@x.org: \"On the pond, 2 Mallards\": not counted, since it isn't like \"Blue Jay, 3\" or \"Blue Jay, 3, 2027-05-01\"\n",
+      stdout: all_of_may_day(),
+      stderr: notice_for(1, unreadable("On the pond, 2 Mallards")),
     }
   })
 }
@@ -465,7 +427,7 @@ test "a move holds above a \"wrote:\" line that's wrapped" with scenarios {
     "On Sat, May 1, 2027 at 6:00 PM Ann Lee{each(" <\nann@x.org> ", " <ann@x.org>\n")}wrote:"
   with_tool(() => {
     expect after_own_reply("Date: 2027-05-02\n{wrapped}\n\n{each("> Osprey, 2", may_day)}")
-      == CommandResult { stdout: with_hawk("2027-05-02") }
+      == CommandResult { stdout: all_of_may_day("2027-05-02") }
   })
 }
 
@@ -473,16 +435,14 @@ test "what's struck out by a style isn't counted" with scenarios {
   page = "{divs(kent)}<div>Blue Jay, 3</div><div>Osprey, 2</div>"
     + `<div><span style="text-decoration: line-through;">Cooper's Hawk, 1</span></div>`
   with_tool(() => {
-    expect merged([email(ann, "a", page, "Content-Type: text/html\n")])
-      == CommandResult { stdout: without_hawk }
+    expect merged([email(ann, "a", page, as_html)]) == CommandResult { stdout: only_jay_and_osprey }
   })
 }
 
 test "a stray end tag doesn't open a quotation up" with scenarios {
   page = "<div>Cooper's Hawk, 0</div><blockquote></s>{divs(may_day)}</blockquote>"
   with_tool(() => {
-    expect after_own_reply(page, "Content-Type: text/html\n")
-      == CommandResult { stdout: without_hawk }
+    expect after_own_reply(page, as_html) == CommandResult { stdout: only_jay_and_osprey }
   })
 }
 
@@ -491,8 +451,8 @@ test "a reply whose only heading is in its signature has no checklist" with scen
     expect after_own_reply("Please take off the hawk.\n-- \nAnn Lee\nCounty: Kent")
       == CommandResult {
         exit_code: 1,
-        stdout: with_hawk("2027-05-01"),
-        stderr: "birdlist: inbox: message 2 from ann@x.org: no checklist was found\n",
+        stdout: all_of_may_day(),
+        stderr: notice_for(2, no_checklist),
       }
   })
 }
@@ -501,12 +461,14 @@ test "a file that's shown above the body is reported if it isn't read" with scen
   file = "Content-Disposition: inline; filename=owls.txt\n\nFrom: Ann\nSubject: Owls\n{kent}Owl, 1"
   body = "--b\n{file}\n--b\n\n{may_day}\n--b--"
   with_tool(() => {
-    expect merged([email(ann, "a", body, "Content-Type: multipart/mixed; boundary=b\n")])
-      == CommandResult {
-        exit_code: 1,
-        stdout: with_hawk("2027-05-01"),
-        stderr: "birdlist: inbox: message 1 from ann@x.org: \"owls.txt\": not read, since it isn't a text file with a checklist in it\n",
-      }
+    expect merged([email(ann, "a", body, as_multipart)]) == CommandResult {
+      exit_code: 1,
+      stdout: all_of_may_day(),
+      stderr: notice_for(
+        1,
+        "\"owls.txt\": not read, since it isn't a text file with a checklist in it",
+      ),
+    }
   })
 }
 
@@ -514,7 +476,7 @@ test "a move holds directly above the rule that Outlook puts over its copy" with
   header = "From: {ann}\nSent: Saturday, May 1, 2027 6:00 PM\nTo: club@x.org\nSubject: May Day"
   with_tool(() => {
     expect after_own_reply("Date: 2027-05-02\n{"_".repeat(32)}\n{header}\n\n{may_day}")
-      == CommandResult { stdout: with_hawk("2027-05-02") }
+      == CommandResult { stdout: all_of_may_day("2027-05-02") }
   })
 }
 
@@ -531,19 +493,17 @@ test "next week's list, sent as a reply, is reported where it moves a sighting" 
           2027-05-08  Wood Thrush    Ann Lee
 
           """,
-        stderr: "birdlist: inbox: message 2 from ann@x.org: \"Osprey, 1\": taken as a correction, so a sighting was moved from Kent, 2027-05-01\n",
+        stderr: notice_for(2, moved_from_kent("Osprey, 1")),
       }
   })
 }
-
-const osprey_in_sussex: Str = "Sussex 2027: 1 species\n2027-05-01  Osprey  Ann Lee\n"
 
 test "a line that moves a sighting to another county is reported" with scenarios {
   with_tool(() => {
     expect after_own_reply("County: Sussex\nOsprey, 1") == CommandResult {
       exit_code: 1,
       stdout: "Kent 2027: 2 species\n2027-05-01  Blue Jay       Ann Lee\n2027-05-01  Cooper's Hawk  Ann Lee\n\n{osprey_in_sussex}",
-      stderr: "birdlist: inbox: message 2 from ann@x.org: \"Osprey, 1\": taken as a correction, so a sighting was moved from Kent, 2027-05-01\n",
+      stderr: notice_for(2, moved_from_kent("Osprey, 1")),
     }
   })
 }
@@ -562,12 +522,14 @@ test "a retraction that's undone by the old checklist, attached again, is report
   file = "--b\nContent-Type: text/plain\nContent-Disposition: attachment; filename=list.txt\n\n{may_day}\n"
   parts = each(zero + file, file + zero)
   with_tool(() => {
-    expect after_own_reply("{parts}--b--", "Content-Type: multipart/mixed; boundary=b\n")
-      == CommandResult {
-        exit_code: 1,
-        stdout: with_hawk("2027-05-01"),
-        stderr: "birdlist: inbox: message 2 from ann@x.org: \"Cooper's Hawk, 1\": counted, though it lists again what a 0 in this message retracts from Kent, 2027-05-01\n",
-      }
+    expect after_own_reply("{parts}--b--", as_multipart) == CommandResult {
+      exit_code: 1,
+      stdout: all_of_may_day(),
+      stderr: notice_for(
+        2,
+        "\"Cooper's Hawk, 1\": counted, though it lists again what a 0 in this message retracts from Kent, 2027-05-01",
+      ),
+    }
   })
 }
 
@@ -612,15 +574,10 @@ test "the first From line starts a copy, even if it's the observer's own" with s
     expect after_own_reply("From: my yard\nCooper's Hawk, 0\n\n{header}\n\n{may_day}")
       == CommandResult {
         exit_code: 1,
-        stdout: with_hawk("2027-05-01"),
-        stderr: "birdlist: inbox: message 2 from ann@x.org: no checklist was found\n",
+        stdout: all_of_may_day(),
+        stderr: notice_for(2, no_checklist),
       }
   })
-}
-
-fn merged_with_names(names: [u8], messages: [Text], arguments: Str = "") -> CommandResult {
-  write_file("names.txt", names)
-  merged(messages, "--names names.txt {arguments}")
 }
 
 test "no list is printed if the club's list is bad" with scenarios {
@@ -721,7 +678,7 @@ test "a notice quotes the name that the observer wrote" with scenarios {
     expect merged_with_names(our_list, messages) == CommandResult {
       exit_code: 1,
       stdout: "Sussex 2027: 1 species\n2027-05-01  Gray Catbird  Ann Lee\n",
-      stderr: "birdlist: inbox: message 2 from ann@x.org: \"GRCA, 1\": taken as a correction, so a sighting was moved from Kent, 2027-05-01\n",
+      stderr: notice_for(2, moved_from_kent("GRCA, 1")),
     }
   })
 }
@@ -792,10 +749,6 @@ test "a county and year with nothing that counts has no table" with scenarios {
   })
 }
 
-fn unknown(who: Str, what: Str, date: Str) -> Text {
-  "birdlist: checklist from {who}@x.org: unknown {what}, earliest date {date}: not counted, since it isn't in the club's list\n"
-}
-
 const in_kant: Str = "County: Kant\nDate: 2027-04-28\nOsprey, 1"
 
 test "an unknown bird or county is reported, and is on no year list" with scenarios {
@@ -806,9 +759,9 @@ test "an unknown bird or county is reported, and is on no year list" with scenar
       == CommandResult {
         exit_code: 1,
         stdout: "Kent 2027: 1 species\n2027-05-01  Osprey  Ann Lee\n",
-        stderr: unknown("ann", "bird \"Bleu Jay\"", "2027-05-01")
-          + unknown("ann", "bird \"Thanks\"", "2027-05-01")
-          + unknown("bob", "county \"Kant\"", "2027-04-28"),
+        stderr: unknown_notice("ann", "bird \"Bleu Jay\"", "2027-05-01")
+          + unknown_notice("ann", "bird \"Thanks\"", "2027-05-01")
+          + unknown_notice("bob", "county \"Kant\"", "2027-04-28"),
       }
   })
 }
@@ -837,10 +790,10 @@ test "each checklist has one notice for a name, with its earliest date, after th
   with_tool(() => {
     expect merged_with_names(our_list, messages) == CommandResult {
       exit_code: 1,
-      stderr: "birdlist: inbox: message 2 from ann@x.org: \"Osprey, 0\": ignored, since there's no such sighting to retract\n"
-        + unknown("ann", "bird \"DODO\"", "2026-12-31")
-        + unknown("ann", "county \"Dodo\"", "2026-06-01")
-        + unknown("ann", "bird \"Dodo\"", "2027-05-01"),
+      stderr: notice_for(2, nothing_to_retract("Osprey, 0"))
+        + unknown_notice("ann", "bird \"DODO\"", "2026-12-31")
+        + unknown_notice("ann", "county \"Dodo\"", "2026-06-01")
+        + unknown_notice("ann", "bird \"Dodo\"", "2027-05-01"),
     }
   })
 }
@@ -860,17 +813,10 @@ test "--checklists has every sighting, under its line's official name if it has 
         Bleu Jay, 3, 2027-05-01
 
         """,
-      stderr: unknown("ann", "bird \"Bleu Jay\"", "2027-05-01"),
+      stderr: unknown_notice("ann", "bird \"Bleu Jay\"", "2027-05-01"),
     }
   })
 }
-
-fn on_day(day: Int) -> Text { "Date: {day} May 2027 18:00 +0000\n" }
-
-const jay_and_owl: Str = "County: Kent\nDate: 2027-05-01\nBlue Jay, 3\nOwl, 1"
-const only_jay: Str = "Kent 2027: 1 species\n2027-05-01  Blue Jay  Ann Lee\n"
-const anns_jay: Str = "Observer: ann@x.org\nCounty: Kent\nBlue Jay, 3, 2027-05-01\n"
-const anns_jay_and_owl: Str = "{anns_jay}Owl, 1, 2027-05-01\n"
 
 test "a retraction holds whether it replies to a checklist or to its resend" with scenarios {
   messages = [
@@ -903,8 +849,7 @@ test "a checklist with no Message-ID is corrected through its resend, however th
   again = "Did you get this?\n\nCounty: kent county\n"
     + "owl, 1, 2027-05-01\nblue jay, 3, 2027-05-01\nowl, 1, 2027-05-01"
   attached = "--b\n\nHello\n--b\nContent-Disposition: attachment; filename=a.txt\n\n{again}\n--b--"
-  (body, headers) =
-    each((again, "Subject: Again\n"), (attached, "Content-Type: multipart/mixed; boundary=b\n"))
+  (body, headers) = each((again, "Subject: Again\n"), (attached, as_multipart))
   messages = [
     email(ann, "b", body, on_day(2) + headers),
     email(ann, "", jay_and_owl, on_day(1)),
@@ -966,12 +911,9 @@ test "what can't be used in a resend is reported, and retracts nothing" with sce
     expect merged(messages, "--checklists") == CommandResult {
       exit_code: 1,
       stdout: anns_jay_and_owl,
-      stderr: """
-        birdlist: inbox: message 2 from ann@x.org: "In-Reply-To: <lost>": retracts nothing, since it isn't a reply to a checklist of the sender's
-        birdlist: inbox: message 2 from ann@x.org: "Wren 2": not counted, since it isn't like "Blue Jay, 3" or "Blue Jay, 3, 2027-05-01"
-        birdlist: inbox: message 2 from ann@x.org: "Owl, 0": ignored, since there's no such sighting to retract
-
-        """,
+      stderr: notice_for(2, not_a_correction("lost"))
+        + notice_for(2, unreadable("Wren 2"))
+        + notice_for(2, nothing_to_retract("Owl, 0")),
     }
   })
 }
@@ -1000,7 +942,7 @@ test "a resend may use other names, and adds no \"unknown\" notice" with scenari
     expect merged_with_names(our_list, lists) == CommandResult {
       exit_code: 1,
       stdout,
-      stderr: unknown("ann", "bird \"Bleu Jay\"", "2027-05-01"),
+      stderr: unknown_notice("ann", "bird \"Bleu Jay\"", "2027-05-01"),
     }
 
     expect merged_with_names(our_list, lists + [reply(ann, "c", "b", "Bleu Jay, 0")])
@@ -1060,12 +1002,6 @@ test "nor for a resend that refers to itself, or to someone else's later message
 const forgotten: Str = "My lists are attached."
 const sussex: Str = "County: Sussex\nDate: 2027-05-01\n"
 
-fn notice_for(number: Int, what: Str) -> Text {
-  "birdlist: inbox: message {number} from ann@x.org: {what}\n"
-}
-
-const no_checklist: Str = "no checklist was found"
-
 test "two lists that reply to one empty message are two checklists" with scenarios {
   messages = [
     email(ann, "a", forgotten),
@@ -1100,14 +1036,13 @@ test "a 0 that replies to the other list, or to the empty message, is only repor
     reply(ann, "e", "a", "Blue Jay, 0"),
   ]
 
-  ignored = "ignored, since there's no such sighting to retract"
   with_tool(() => {
     expect merged(messages, "--checklists") == CommandResult {
       exit_code: 1,
       stdout: "{anns_jay_and_owl}\nObserver: ann@x.org\nCounty: Sussex\nWren, 2, 2027-05-01\n",
       stderr: notice_for(1, no_checklist)
-        + notice_for(4, "\"Owl, 0\": {ignored}")
-        + notice_for(5, "\"Blue Jay, 0\": {ignored}"),
+        + notice_for(4, nothing_to_retract("Owl, 0"))
+        + notice_for(5, nothing_to_retract("Blue Jay, 0")),
     }
   })
 }
@@ -1181,25 +1116,17 @@ test "a message isn't empty if it corrects a list, even one with nothing left on
   })
 }
 
-fn unreadable(written: Str) -> Text {
-  "\"{written}\": not counted, since it isn't like \"Blue Jay, 3\" or \"Blue Jay, 3, 2027-05-01\""
-}
-
 test "a mistyped line in a double-spaced list is reported" with scenarios {
   written = each("Wren X", "Heron, one", "Sussex County")
   body = "Hi all,\n{kent}Blue Jay, 3\n{written}\nOsprey, 1\nGood birding".replace("\n", "\n\n")
   with_tool(() => {
     expect merged([email(ann, "a", body)]) == CommandResult {
       exit_code: 1,
-      stdout: without_hawk,
+      stdout: only_jay_and_osprey,
       stderr: notice_for(1, unreadable(written)),
     }
   })
 }
-
-const as_html: Str = "Content-Type: text/html\n"
-
-fn paragraphs(text: Str) -> Text { text.lines().map(written => "<p>{written}</p>").join("") }
 
 test "a heading in a paragraph of its own moves a list whose line breaks a style keeps"
     with scenarios {
@@ -1219,8 +1146,7 @@ test "a heading in a paragraph of its own moves a list whose line breaks a style
 test "a list counts where a style keeps its line breaks" with scenarios {
   page = "<div style=\"white-space:pre-wrap\">{may_day}</div>"
   with_tool(() => {
-    expect merged([email(ann, "a", page, as_html)])
-      == CommandResult { stdout: with_hawk("2027-05-01") }
+    expect merged([email(ann, "a", page, as_html)]) == CommandResult { stdout: all_of_may_day() }
   })
 }
 
@@ -1229,7 +1155,7 @@ test "a mistyped line is reported in a list of paragraphs" with scenarios {
   with_tool(() => {
     expect merged([email(ann, "a", page, as_html)]) == CommandResult {
       exit_code: 1,
-      stdout: without_hawk,
+      stdout: only_jay_and_osprey,
       stderr: notice_for(1, unreadable("Wren X")),
     }
   })
@@ -1239,7 +1165,7 @@ test "a long header starts a copy, even with each line in a paragraph" with scen
   header = "From: Ann Lee\n{"Cc: Bob\n".repeat(10)}Subject: May Day"
   with_tool(() => {
     expect after_own_reply(paragraphs("Cooper's Hawk, 0\n{header}\n{may_day}"), as_html)
-      == CommandResult { stdout: without_hawk }
+      == CommandResult { stdout: only_jay_and_osprey }
   })
 }
 
@@ -1249,7 +1175,7 @@ test "an element that's shown on lines of its own isn't joined to the next" with
   with_tool(() => {
     expect merged([email(ann, "a", page, as_html)]) == CommandResult {
       exit_code: 1,
-      stdout: without_hawk,
+      stdout: only_jay_and_osprey,
       stderr: notice_for(1, unreadable("Hawks")),
     }
   })
@@ -1276,7 +1202,7 @@ test "headings and hidden lines are told from the birds on one page" with scenar
   with_tool(() => {
     expect merged([email(ann, "a", page, as_html)]) == CommandResult {
       exit_code: 1,
-      stdout: without_hawk,
+      stdout: only_jay_and_osprey,
       stderr: notice_for(1, unreadable("Hawks")) + notice_for(1, unreadable("Jays")),
     }
   })
@@ -1682,7 +1608,7 @@ fn Club.notices(self, sheet: Sheet) -> Text {
   Set.of(sheet.lines.flat_map(one => @unknown_in(one.seen)))
     .map(what => {
       days = days_of(sheet.lines.filter(one => @unknown_in(one.seen).has(what)))
-      unknown(sheet.who.name, what, days.map(day => day.text).sorted()[0])
+      unknown_notice(sheet.who.name, what, days.map(day => day.text).sorted()[0])
     })
     .join("")
 }
