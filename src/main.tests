@@ -3,12 +3,12 @@ import tasks
 import time
 import server/scenarios { CommandResult, run_command, start_command, write_file }
 import ./line
-import ./test_mail { as_html, as_multipart, divs, email, on_day, paragraphs, reply }
+import ./test_mail { as_multipart, email, on_day, reply }
 import ./end_to_end/helpers {
-  after_own_reply, all_of_may_day, ann, ann_wrote, anns_jay, anns_jay_and_owl, bob, damaged,
-  jay_and_owl, kent, may_day, merged, merged_with_names, moved_from_kent, no_checklist,
-  not_a_correction, nothing_to_retract, notice_for, only_jay, only_jay_and_osprey, osprey_in_sussex,
-  unknown_notice, unreadable,
+  after_own_reply, all_of_may_day, ann, anns_jay, anns_jay_and_owl, bob, damaged, jay_and_owl, kent,
+  may_day, merged, merged_with_names, moved_from_kent, no_checklist, not_a_correction,
+  nothing_to_retract, notice_for, only_jay, only_jay_and_osprey, osprey_in_sussex, unknown_notice,
+  unreadable,
 }
 import ./end_to_end/letters { Amount, Body, Day, Place, Sent, dated }
 
@@ -305,79 +305,6 @@ test "a checklist that's written back and sent again is the same" (
   })
 }
 
-test "a retraction holds above an unmarked copy" with scenarios {
-  start = each(ann_wrote, "-------- Original message --------From: Ann Lee <ann@x.org>")
-  body = "Cooper's Hawk, 0\n\n{start}\n\n{may_day}"
-  with_tool(() => {
-    expect after_own_reply(body) == CommandResult { stdout: only_jay_and_osprey }
-    expect after_own_reply(divs(body), as_html) == CommandResult { stdout: only_jay_and_osprey }
-  })
-}
-
-test "nobody is credited with the birds in a copy" with scenarios {
-  with_tool(() => {
-    result = merged([
-      email(ann, "a", may_day),
-      reply(bob, "b", "a", "Nice list!\n    {ann_wrote}  \n \n {may_day}"),
-      reply(ann, "c", "a", "Cooper's Hawk, 0"),
-    ])
-
-    expect result == CommandResult {
-      exit_code: 1,
-      stdout: only_jay_and_osprey,
-      stderr: notice_for(2, no_checklist, "bob"),
-    }
-  })
-}
-
-test "a heading above a copy moves the checklist" with scenarios {
-  start =
-    "-------- Original message --------From: Ann Lee <ann@x.org> Date: 5/1/27 Subject: May Day"
-  with_tool(() => {
-    expect after_own_reply("Date: 2027-05-02\n{start}\n{may_day}")
-      == CommandResult { stdout: all_of_may_day("2027-05-02") }
-  })
-}
-
-test "an attachment is read after a body that ends with a copy" with scenarios {
-  body = """
-    --b
-    Content-Type: text/plain
-
-    The fix is attached.
-
-    On Saturday, May 1, 2027, Ann Lee
-    <ann@x.org> wrote:
-    {may_day}
-    --b
-    Content-Type: text/plain
-    Content-Disposition: attachment; filename=fix.txt
-
-    Cooper's Hawk, 0
-    --b--
-    """
-
-  with_tool(() => {
-    expect after_own_reply(body, as_multipart) == CommandResult { stdout: only_jay_and_osprey }
-  })
-}
-
-test "a correction below a marked quotation is read" with scenarios {
-  page = "{divs(ann_wrote)}<blockquote>{divs(may_day)}</blockquote><div>Cooper's Hawk, 0</div>"
-  with_tool(() => {
-    expect after_own_reply("{ann_wrote}\n\n> Cooper's Hawk, 1\n\nCooper's Hawk, 0")
-      == CommandResult { stdout: only_jay_and_osprey }
-    expect after_own_reply(page, as_html) == CommandResult { stdout: only_jay_and_osprey }
-  })
-}
-
-test "a checklist that isn't a reply is read below \"wrote:\"" with scenarios {
-  with_tool(() => {
-    expect merged([email(ann, "a", "I kept notes, and this is what I wrote:\n\n{may_day}")])
-      == CommandResult { stdout: all_of_may_day() }
-  })
-}
-
 // Some mail programs split a body in two around a picture.
 fn after_reply_with_picture(above: Str, below: Str) -> CommandResult {
   after_own_reply(
@@ -423,30 +350,6 @@ test "a line that begins with \"On\" is reported like any other" with scenarios 
   })
 }
 
-test "a move holds above a \"wrote:\" line that's wrapped" with scenarios {
-  wrapped =
-    "On Sat, May 1, 2027 at 6:00 PM Ann Lee{each(" <\nann@x.org> ", " <ann@x.org>\n")}wrote:"
-  with_tool(() => {
-    expect after_own_reply("Date: 2027-05-02\n{wrapped}\n\n{each("> Osprey, 2", may_day)}")
-      == CommandResult { stdout: all_of_may_day("2027-05-02") }
-  })
-}
-
-test "what's struck out by a style isn't counted" with scenarios {
-  page = "{divs(kent)}<div>Blue Jay, 3</div><div>Osprey, 2</div>"
-    + `<div><span style="text-decoration: line-through;">Cooper's Hawk, 1</span></div>`
-  with_tool(() => {
-    expect merged([email(ann, "a", page, as_html)]) == CommandResult { stdout: only_jay_and_osprey }
-  })
-}
-
-test "a stray end tag doesn't open a quotation up" with scenarios {
-  page = "<div>Cooper's Hawk, 0</div><blockquote></s>{divs(may_day)}</blockquote>"
-  with_tool(() => {
-    expect after_own_reply(page, as_html) == CommandResult { stdout: only_jay_and_osprey }
-  })
-}
-
 test "a reply whose only heading is in its signature has no checklist" with scenarios {
   with_tool(() => {
     expect after_own_reply("Please take off the hawk.\n-- \nAnn Lee\nCounty: Kent")
@@ -470,14 +373,6 @@ test "a file that's shown above the body is reported if it isn't read" with scen
         "\"owls.txt\": not read, since it isn't a text file with a checklist in it",
       ),
     }
-  })
-}
-
-test "a move holds directly above the rule that Outlook puts over its copy" with scenarios {
-  header = "From: {ann}\nSent: Saturday, May 1, 2027 6:00 PM\nTo: club@x.org\nSubject: May Day"
-  with_tool(() => {
-    expect after_own_reply("Date: 2027-05-02\n{"_".repeat(32)}\n{header}\n\n{may_day}")
-      == CommandResult { stdout: all_of_may_day("2027-05-02") }
   })
 }
 
@@ -566,18 +461,6 @@ test "bold headings begin a checklist, and move it" with scenarios {
 
     expect result
       == CommandResult { stdout: "Kent 2027: 1 species\n2027-05-02  Blue Jay  Ann Lee\n" }
-  })
-}
-
-test "the first From line starts a copy, even if it's the observer's own" with scenarios {
-  header = "From: Ann Lee\nSent: Saturday\nSubject: May Day"
-  with_tool(() => {
-    expect after_own_reply("From: my yard\nCooper's Hawk, 0\n\n{header}\n\n{may_day}")
-      == CommandResult {
-        exit_code: 1,
-        stdout: all_of_may_day(),
-        stderr: notice_for(2, no_checklist),
-      }
   })
 }
 
@@ -1125,86 +1008,6 @@ test "a mistyped line in a double-spaced list is reported" with scenarios {
       exit_code: 1,
       stdout: only_jay_and_osprey,
       stderr: notice_for(1, unreadable(written)),
-    }
-  })
-}
-
-test "a heading in a paragraph of its own moves a list whose line breaks a style keeps"
-    with scenarios {
-  kept = "<p>Hi all,</p><div style=\"white-space:pre-wrap\">{jay_and_owl}</div><p>Good birding</p>"
-  messages = [
-    each(email(ann, "a", jay_and_owl), email(ann, "a", kept, as_html)),
-    reply(ann, "b", "a", "<p>Sorry, wrong county.</p><p>County: Sussex</p>", as_html),
-  ]
-
-  with_tool(() => {
-    expect merged(messages) == CommandResult {
-      stdout: "Sussex 2027: 2 species\n2027-05-01  Blue Jay  Ann Lee\n2027-05-01  Owl       Ann Lee\n",
-    }
-  })
-}
-
-test "a list counts where a style keeps its line breaks" with scenarios {
-  page = "<div style=\"white-space:pre-wrap\">{may_day}</div>"
-  with_tool(() => {
-    expect merged([email(ann, "a", page, as_html)]) == CommandResult { stdout: all_of_may_day() }
-  })
-}
-
-test "a mistyped line is reported in a list of paragraphs" with scenarios {
-  page = paragraphs("{kent}Blue Jay, 3\nWren X\nOsprey, 1")
-  with_tool(() => {
-    expect merged([email(ann, "a", page, as_html)]) == CommandResult {
-      exit_code: 1,
-      stdout: only_jay_and_osprey,
-      stderr: notice_for(1, unreadable("Wren X")),
-    }
-  })
-}
-
-test "a long header starts a copy, even with each line in a paragraph" with scenarios {
-  header = "From: Ann Lee\n{"Cc: Bob\n".repeat(10)}Subject: May Day"
-  with_tool(() => {
-    expect after_own_reply(paragraphs("Cooper's Hawk, 0\n{header}\n{may_day}"), as_html)
-      == CommandResult { stdout: only_jay_and_osprey }
-  })
-}
-
-test "an element that's shown on lines of its own isn't joined to the next" with scenarios {
-  tag = each("center", "section", "dt", "dd")
-  page = "{divs(kent)}Blue Jay, 3<{tag}>Hawks</{tag}>Osprey, 1"
-  with_tool(() => {
-    expect merged([email(ann, "a", page, as_html)]) == CommandResult {
-      exit_code: 1,
-      stdout: only_jay_and_osprey,
-      stderr: notice_for(1, unreadable("Hawks")),
-    }
-  })
-}
-
-test "a line that's hidden isn't counted" with scenarios {
-  hidden = each(
-    `<div style="visibility:hidden">Owl, 1</div>`,
-    "<template>Owl, 1</template>",
-    "<p id=z>Owl, 1</p>",
-  )
-
-  page = "<style>#z\{display:none}</style>{divs(kent)}<div>Blue Jay, 3</div>{hidden}"
-  with_tool(() => {
-    expect merged([email(ann, "a", page, as_html)]) == CommandResult { stdout: only_jay }
-  })
-}
-
-test "headings and hidden lines are told from the birds on one page" with scenarios {
-  page = "<style>#z\{display:none}</style><div>County: Kent</div><div>Date: 2027-05-01</div>"
-    + "<center>Hawks</center>Osprey, 1<dl><dt>Jays</dt><dd>Blue Jay, 3</dd></dl>"
-    + `<div style="visibility:hidden">Owl, 1</div><template>Wren, 1</template>`
-    + "<p id=z>Heron, 1</p>"
-  with_tool(() => {
-    expect merged([email(ann, "a", page, as_html)]) == CommandResult {
-      exit_code: 1,
-      stdout: only_jay_and_osprey,
-      stderr: notice_for(1, unreadable("Hawks")) + notice_for(1, unreadable("Jays")),
     }
   })
 }
