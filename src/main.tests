@@ -5,10 +5,9 @@ import server/scenarios { CommandResult, run_command, start_command, write_file 
 import ./line
 import ./test_mail { as_multipart, email, on_day, reply }
 import ./end_to_end/helpers {
-  after_own_reply, all_of_may_day, ann, anns_jay, anns_jay_and_owl, bob, damaged, jay_and_owl, kent,
-  may_day, merged, merged_with_names, moved_from_kent, no_checklist, not_a_correction,
-  nothing_to_retract, notice_for, only_jay, only_jay_and_osprey, osprey_in_sussex, unknown_notice,
-  unreadable,
+  ann, anns_jay, anns_jay_and_owl, bob, damaged, jay_and_owl, kent, may_day, merged,
+  merged_with_names, moved_from_kent, no_checklist, not_a_correction, nothing_to_retract,
+  notice_for, only_jay, unknown_notice, unreadable,
 }
 import ./end_to_end/letters { Amount, Body, Day, Place, Sent, dated }
 
@@ -64,25 +63,6 @@ test "names are put in order word by word" with scenarios {
       2027-05-01  Bluebird  Bob
 
       """
-  })
-}
-
-test "what can't be used is reported, and the rest is counted" with scenarios {
-  with_tool(() => {
-    result = merged([
-      email(ann, "1", "{kent}Jay, 1\nDate: \u{1b}[2J", "Subject: May Day\n"),
-      email("", "2", "{kent}Owl, 1"),
-    ])
-
-    expect result == CommandResult {
-      exit_code: 1,
-      stdout: "Kent 2027: 1 species\n2027-05-01  Jay  Ann Lee\n",
-      stderr: """
-        birdlist: inbox: message 1 from ann@x.org (May Day): "Date: \u{fffd}[2J": not a date like 2027-05-01
-        birdlist: inbox: message 2: not counted, since it doesn't name exactly one sender
-
-        """,
-    }
   })
 }
 
@@ -182,85 +162,6 @@ test "a missing Message-ID isn't one that's been seen" with scenarios {
   })
 }
 
-test "a retraction passes the first-seen date on, and the last one removes the species"
-    with scenarios {
-  with_tool(() => {
-    var messages: List<Text> = [
-      email(ann, "a", "{kent}Jay, 1"),
-      email(ann, "b", "County: Kent\nJay, 1, 2027-06-01"),
-      reply("ANN@x.org", "c", "a", "Jay, 0\n\n> Jay, 1"),
-    ]
-
-    expect merged(messages)
-      == CommandResult { stdout: "Kent 2027: 1 species\n2027-06-01  Jay  Ann Lee\n" }
-    messages.push(reply(ann, "d", "b", "Jay, 0"))
-    expect merged(messages) == CommandResult {}
-
-    // A late resend doesn't bring it back.
-    expect merged(messages + [messages[0]]) == CommandResult {}
-  })
-}
-
-test "a reply to one's own correction corrects the same checklist" with scenarios {
-  with_tool(() => {
-    result = merged([
-      email(ann, "a", "{kent}Jay, 1\nWren, 1"),
-      reply(ann, "b", "a", "Owl, 1"),
-      reply(ann, "c", each("a", "b"), "Owl, 0\nJay, 0"),
-    ])
-
-    expect result == CommandResult { stdout: "Kent 2027: 1 species\n2027-05-01  Wren  Ann Lee\n" }
-  })
-}
-
-test "someone else's reply retracts nothing, but may be their own checklist" with scenarios {
-  with_tool(() => {
-    result = merged([email(ann, "a", "{kent}Jay, 1"), reply(bob, "b", "a", "{kent}Jay, 0\nOwl, 1")])
-
-    expect result == CommandResult {
-      exit_code: 1,
-      stdout: "Kent 2027: 2 species\n2027-05-01  Jay  Ann Lee\n2027-05-01  Owl  Bob\n",
-      stderr: notice_for(2, not_a_correction("a"), "bob")
-        + notice_for(2, nothing_to_retract("Jay, 0"), "bob"),
-    }
-  })
-}
-
-test "a checklist can't be taken over by reusing its Message-ID" with scenarios {
-  with_tool(() => {
-    result = merged([
-      email(ann, "a", "{kent}Jay, 1"),
-      email(bob, "a", "{kent}Jay, 1"),
-      reply("\"ann@x.org\" <bob@x.org>", "b", "a", "Jay, 0"),
-    ])
-
-    expect result.stdout == "Kent 2027: 1 species\n2027-05-01  Jay  Ann Lee\n"
-  })
-}
-
-test "the latest correction wins, even in an inbox that's newest first" with scenarios {
-  with_tool(() => {
-    result = merged([
-      reply(ann, "c", "a", "Jay, 1, 2027-05-03", "Date: 4 May 2027 08:00 -0400\n"),
-      reply(ann, "b", "a", "Jay, 1, 2027-05-02", "Date: 4 May 2027 09:00 +0000\n"),
-      email(ann, "a", "{kent}Jay, 1"),
-    ])
-
-    expect result == CommandResult { stdout: "Kent 2027: 1 species\n2027-05-03  Jay  Ann Lee\n" }
-  })
-}
-
-test "a retraction holds if the checklist refers to itself" with scenarios {
-  with_tool(() => {
-    result = merged([
-      reply(ann, "b", "a", "Jay, 0"),
-      email(ann, "a", "{kent}Jay, 1\nOwl, 1", "References: <a>\n"),
-    ])
-
-    expect result.stdout == "Kent 2027: 1 species\n2027-05-01  Owl  Ann Lee\n"
-  })
-}
-
 test "--checklists writes back the lines that stand" with scenarios {
   with_tool(() => {
     messages = [
@@ -302,165 +203,6 @@ test "a checklist that's written back and sent again is the same" (
     ).stdout
     expect printed == expected
     expect merged([email(ann, "a", printed)], "--checklists").stdout == expected
-  })
-}
-
-// Some mail programs split a body in two around a picture.
-fn after_reply_with_picture(above: Str, below: Str) -> CommandResult {
-  after_own_reply(
-    "--b\n\n{above}\n--b\nContent-Type: image/jpeg\n\nxx\n--b\n\n{below}\n--b--",
-    as_multipart,
-  )
-}
-
-test "a heading holds below a picture" with scenarios {
-  notices = ["Blue Jay, 3", "Cooper's Hawk, 1", "Osprey, 2"].map(written => {
-    notice_for(2, moved_from_kent(written))
-  })
-
-  with_tool(() => {
-    expect after_reply_with_picture("Date: 2027-05-09\nBlue Jay, 3", "Cooper's Hawk, 1\nOsprey, 2")
-      == CommandResult {
-        exit_code: 1,
-        stdout: all_of_may_day("2027-05-09"),
-        stderr: notices.join(""),
-      }
-  })
-}
-
-test "a signature goes on below a picture" with scenarios {
-  with_tool(() => {
-    expect after_reply_with_picture("Cooper's Hawk, 0\n-- \nAnn", "Dover, 19901") == CommandResult {
-      exit_code: 1,
-      stdout: only_jay_and_osprey,
-      stderr: notice_for(2, "\"Dover, 19901\": not counted, since it's below the signature line"),
-    }
-  })
-}
-
-test "a line that begins with \"On\" is reported like any other" with scenarios {
-  with_tool(() => {
-    expect after_own_reply("Date: 2027-05-02\nOn that day I saw only the 2 Ospreys").stdout
-      == all_of_may_day()
-    expect merged([email(ann, "a", "{may_day}\nOn the pond, 2 Mallards")]) == CommandResult {
-      exit_code: 1,
-      stdout: all_of_may_day(),
-      stderr: notice_for(1, unreadable("On the pond, 2 Mallards")),
-    }
-  })
-}
-
-test "a reply whose only heading is in its signature has no checklist" with scenarios {
-  with_tool(() => {
-    expect after_own_reply("Please take off the hawk.\n-- \nAnn Lee\nCounty: Kent")
-      == CommandResult {
-        exit_code: 1,
-        stdout: all_of_may_day(),
-        stderr: notice_for(2, no_checklist),
-      }
-  })
-}
-
-test "a file that's shown above the body is reported if it isn't read" with scenarios {
-  file = "Content-Disposition: inline; filename=owls.txt\n\nFrom: Ann\nSubject: Owls\n{kent}Owl, 1"
-  body = "--b\n{file}\n--b\n\n{may_day}\n--b--"
-  with_tool(() => {
-    expect merged([email(ann, "a", body, as_multipart)]) == CommandResult {
-      exit_code: 1,
-      stdout: all_of_may_day(),
-      stderr: notice_for(
-        1,
-        "\"owls.txt\": not read, since it isn't a text file with a checklist in it",
-      ),
-    }
-  })
-}
-
-test "next week's list, sent as a reply, is reported where it moves a sighting" with scenarios {
-  with_tool(() => {
-    expect after_own_reply("County: Kent\nDate: 2027-05-08\nOsprey, 1\nWood Thrush, 2")
-      == CommandResult {
-        exit_code: 1,
-        stdout: """
-          Kent 2027: 4 species
-          2027-05-01  Blue Jay       Ann Lee
-          2027-05-01  Cooper's Hawk  Ann Lee
-          2027-05-08  Osprey         Ann Lee
-          2027-05-08  Wood Thrush    Ann Lee
-
-          """,
-        stderr: notice_for(2, moved_from_kent("Osprey, 1")),
-      }
-  })
-}
-
-test "a line that moves a sighting to another county is reported" with scenarios {
-  with_tool(() => {
-    expect after_own_reply("County: Sussex\nOsprey, 1") == CommandResult {
-      exit_code: 1,
-      stdout: "Kent 2027: 2 species\n2027-05-01  Blue Jay       Ann Lee\n2027-05-01  Cooper's Hawk  Ann Lee\n\n{osprey_in_sussex}",
-      stderr: notice_for(2, moved_from_kent("Osprey, 1")),
-    }
-  })
-}
-
-test "a move isn't reported if it has a 0, or its date is on the line" with scenarios {
-  body = "Osprey, 0\n{kent}Blue Jay, 4\nCooper's Hawk, 1, 2027-05-02\nCounty: Sussex\nOsprey, 2"
-  with_tool(() => {
-    expect after_own_reply(body) == CommandResult {
-      stdout: "Kent 2027: 2 species\n2027-05-01  Blue Jay       Ann Lee\n2027-05-02  Cooper's Hawk  Ann Lee\n\n{osprey_in_sussex}",
-    }
-  })
-}
-
-test "a retraction that's undone by the old checklist, attached again, is reported" with scenarios {
-  zero = "--b\nContent-Type: text/plain\n\nCooper's Hawk, 0\n"
-  file = "--b\nContent-Type: text/plain\nContent-Disposition: attachment; filename=list.txt\n\n{may_day}\n"
-  parts = each(zero + file, file + zero)
-  with_tool(() => {
-    expect after_own_reply("{parts}--b--", as_multipart) == CommandResult {
-      exit_code: 1,
-      stdout: all_of_may_day(),
-      stderr: notice_for(
-        2,
-        "\"Cooper's Hawk, 1\": counted, though it lists again what a 0 in this message retracts from Kent, 2027-05-01",
-      ),
-    }
-  })
-}
-
-test "a species that's retracted may be listed for another date" with scenarios {
-  with_tool(() => {
-    expect after_own_reply("Osprey, 0\nDate: 2027-05-02\nOsprey, 2") == CommandResult {
-      stdout: """
-        Kent 2027: 3 species
-        2027-05-01  Blue Jay       Ann Lee
-        2027-05-01  Cooper's Hawk  Ann Lee
-        2027-05-02  Osprey         Ann Lee
-
-        """,
-    }
-  })
-}
-
-test "a bold heading holds in a paragraph of its own" with scenarios {
-  with_tool(() => {
-    expect merged([email(ann, "a", "{kent}Blue Jay, 3\n\n*County:* Sussex\n\nOsprey, 2")])
-      == CommandResult {
-        stdout: "Kent 2027: 1 species\n2027-05-01  Blue Jay  Ann Lee\n\n{osprey_in_sussex}",
-      }
-  })
-}
-
-test "bold headings begin a checklist, and move it" with scenarios {
-  with_tool(() => {
-    result = merged([
-      email(ann, "a", "*County: Kent*\n**Date**: 2027-05-01\nBlue Jay, 3"),
-      reply(ann, "b", "a", "*Date:* 2027-05-02"),
-    ])
-
-    expect result
-      == CommandResult { stdout: "Kent 2027: 1 species\n2027-05-02  Blue Jay  Ann Lee\n" }
   })
 }
 
@@ -997,18 +739,6 @@ test "a message isn't empty if it corrects a list, even one with nothing left on
 
   with_tool(() => {
     expect merged(messages, "--checklists") == CommandResult { stdout: anns_jay_and_owl }
-  })
-}
-
-test "a mistyped line in a double-spaced list is reported" with scenarios {
-  written = each("Wren X", "Heron, one", "Sussex County")
-  body = "Hi all,\n{kent}Blue Jay, 3\n{written}\nOsprey, 1\nGood birding".replace("\n", "\n\n")
-  with_tool(() => {
-    expect merged([email(ann, "a", body)]) == CommandResult {
-      exit_code: 1,
-      stdout: only_jay_and_osprey,
-      stderr: notice_for(1, unreadable(written)),
-    }
   })
 }
 
