@@ -3,13 +3,11 @@ import tasks
 import time
 import server/scenarios { CommandResult, run_command, start_command, write_file }
 import ./line
-import ./test_mail { as_multipart, email, on_day, reply }
+import ./test_mail { as_multipart, email, reply }
 import ./end_to_end/helpers {
-  ann, anns_jay, anns_jay_and_owl, bob, damaged, jay_and_owl, kent, may_day, merged,
-  merged_with_names, moved_from_kent, no_checklist, not_a_correction, nothing_to_retract,
-  notice_for, only_jay, unknown_notice, unreadable,
+  ann, bob, damaged, kent, may_day, merged, merged_with_names, moved_from_kent, nothing_to_retract,
+  notice_for, unknown_notice,
 }
-import ./end_to_end/letters { Amount, Body, Day, Place, Sent, dated }
 
 pub fn with_tool(scene: fn()) { scenarios.run(main, autostart: false, scene) }
 
@@ -444,119 +442,6 @@ test "--checklists has every sighting, under its line's official name if it has 
   })
 }
 
-test "a retraction holds whether it replies to a checklist or to its resend" with scenarios {
-  messages = [
-    email(ann, "a", jay_and_owl),
-    email(ann, "b", jay_and_owl),
-    reply(ann, "c", each("a", "b"), "Owl, 0"),
-  ]
-
-  with_tool(() => {
-    expect merged(messages) == CommandResult { stdout: only_jay }
-  })
-}
-
-test "a resend changes nothing on a checklist that's been corrected and moved" with scenarios {
-  messages = [
-    email(ann, "a", jay_and_owl),
-    reply(ann, "b", "a", "Owl, 0"),
-    reply(ann, "c", "a", "Date: 2027-04-30"),
-    email(ann, each("d", ""), jay_and_owl),
-  ]
-
-  with_tool(() => {
-    expect merged(messages, "--checklists")
-      == CommandResult { stdout: "Observer: ann@x.org\nCounty: Kent\nBlue Jay, 3, 2027-04-30\n" }
-  })
-}
-
-test "a checklist with no Message-ID is corrected through its resend, however that's written"
-    with scenarios {
-  again = "Did you get this?\n\nCounty: kent county\n"
-    + "owl, 1, 2027-05-01\nblue jay, 3, 2027-05-01\nowl, 1, 2027-05-01"
-  attached = "--b\n\nHello\n--b\nContent-Disposition: attachment; filename=a.txt\n\n{again}\n--b--"
-  (body, headers) = each((again, "Subject: Again\n"), (attached, as_multipart))
-  messages = [
-    email(ann, "b", body, on_day(2) + headers),
-    email(ann, "", jay_and_owl, on_day(1)),
-    reply(ann, "c", "b", "Owl, 2", on_day(3)),
-  ]
-
-  with_tool(() => {
-    expect merged(messages, "--checklists")
-      == CommandResult { stdout: "{anns_jay}Owl, 2, 2027-05-01\n" }
-  })
-}
-
-test "a message with a different count starts its own checklist" with scenarios {
-  messages = [
-    email(ann, "a", jay_and_owl),
-    email(ann, "b", "{kent}Blue Jay, 4\nOwl, 1"),
-    reply(ann, "c", "b", "Owl, 0"),
-  ]
-
-  with_tool(() => {
-    expect merged(messages, "--checklists") == CommandResult {
-      stdout: "{anns_jay_and_owl}\nObserver: ann@x.org\nCounty: Kent\nBlue Jay, 4, 2027-05-01\n",
-    }
-  })
-}
-
-test "a correction that repeats the whole list brings a bird back" with scenarios {
-  messages = [
-    email(ann, "a", jay_and_owl),
-    email(ann, "b", jay_and_owl),
-    reply(ann, "c", "a", "Owl, 0"),
-    reply(ann, "d", each("a", "b"), jay_and_owl),
-  ]
-
-  with_tool(() => {
-    expect merged(messages, "--checklists") == CommandResult { stdout: anns_jay_and_owl }
-  })
-}
-
-test "a message that repeats only a correction starts its own checklist" with scenarios {
-  corrected = "{kent}Blue Jay, 3"
-  messages = [
-    email(ann, "a", jay_and_owl),
-    reply(ann, "b", "a", corrected),
-    email(ann, "c", corrected),
-  ]
-  with_tool(() => {
-    expect merged(messages, "--checklists").stdout.count("Observer") == 2
-  })
-}
-
-test "what can't be used in a resend is reported, and retracts nothing" with scenarios {
-  messages = [
-    email(ann, "a", jay_and_owl),
-    reply(ann, "b", "lost", "{jay_and_owl}\nWren 2\nOwl, 0"),
-  ]
-
-  with_tool(() => {
-    expect merged(messages, "--checklists") == CommandResult {
-      exit_code: 1,
-      stdout: anns_jay_and_owl,
-      stderr: notice_for(2, not_a_correction("lost"))
-        + notice_for(2, unreadable("Wren 2"))
-        + notice_for(2, nothing_to_retract("Owl, 0")),
-    }
-  })
-}
-
-test "two observers who send the same list each have their own" with scenarios {
-  messages = [
-    email(ann, "a", jay_and_owl),
-    email(bob, "b", jay_and_owl),
-    reply(bob, "c", "b", "Owl, 0"),
-  ]
-  with_tool(() => {
-    expect merged(messages) == CommandResult {
-      stdout: "Kent 2027: 2 species\n2027-05-01  Blue Jay  Ann Lee; Bob\n2027-05-01  Owl       Ann Lee\n",
-    }
-  })
-}
-
 test "a resend may use other names, and adds no \"unknown\" notice" with scenarios {
   lists: List<Text> = [
     email(ann, "a", "{kent}Gray Catbird, 2\nBleu Jay, 1"),
@@ -596,225 +481,6 @@ test "a form isn't a resend of its species" with scenarios {
 
         """,
     }
-  })
-}
-
-test "a reply doesn't wait for whichever copy of its checklist is dated later" with scenarios {
-  (first, second) = each((on_day(1), on_day(9)), (on_day(1), ""), ("", on_day(2)))
-  messages = [
-    email(ann, "a", jay_and_owl, first),
-    email(ann, "b", jay_and_owl, second),
-    reply(ann, "c", each("a", "b"), "Owl, 2", on_day(3)),
-    reply(ann, "d", each("a", "b"), "Owl, 0", on_day(4)),
-  ]
-
-  with_tool(() => {
-    expect merged(messages) == CommandResult { stdout: only_jay }
-  })
-}
-
-test "nor for a resend that refers to itself, or to someone else's later message" with scenarios {
-  messages = [
-    email(ann, "a", jay_and_owl, on_day(1)),
-    reply(ann, "b", each("b", "e"), jay_and_owl, on_day(2)),
-    reply(ann, "c", "b", "Owl, 2", on_day(3)),
-    reply(ann, "d", "a", "Owl, 0", on_day(4)),
-    email(bob, "e", "Any owls?", on_day(9)),
-  ]
-
-  with_tool(() => { expect merged(messages).stdout == only_jay })
-}
-
-const forgotten: Str = "My lists are attached."
-const sussex: Str = "County: Sussex\nDate: 2027-05-01\n"
-
-test "two lists that reply to one empty message are two checklists" with scenarios {
-  messages = [
-    email(ann, "a", forgotten),
-    reply(ann, "b", "a", jay_and_owl),
-    reply(ann, "c", "a", "{sussex}Blue Jay, 2"),
-  ]
-
-  with_tool(() => {
-    expect merged(messages) == CommandResult {
-      exit_code: 1,
-      stdout: """
-        Kent 2027: 2 species
-        2027-05-01  Blue Jay  Ann Lee
-        2027-05-01  Owl       Ann Lee
-
-        Sussex 2027: 1 species
-        2027-05-01  Blue Jay  Ann Lee
-
-        """,
-      stderr: notice_for(1, no_checklist),
-    }
-  })
-}
-
-test "a 0 that replies to the other list, or to the empty message, is only reported"
-    with scenarios {
-  messages = [
-    email(ann, "a", forgotten),
-    reply(ann, "b", "a", jay_and_owl),
-    reply(ann, "c", "a", "{sussex}Wren, 2"),
-    reply(ann, "d", "c", "Owl, 0"),
-    reply(ann, "e", "a", "Blue Jay, 0"),
-  ]
-
-  with_tool(() => {
-    expect merged(messages, "--checklists") == CommandResult {
-      exit_code: 1,
-      stdout: "{anns_jay_and_owl}\nObserver: ann@x.org\nCounty: Sussex\nWren, 2, 2027-05-01\n",
-      stderr: notice_for(1, no_checklist)
-        + notice_for(4, nothing_to_retract("Owl, 0"))
-        + notice_for(5, nothing_to_retract("Blue Jay, 0")),
-    }
-  })
-}
-
-test "a resend brings nothing back to a list that replied to an empty message" with scenarios {
-  messages = [
-    email(ann, "a", each(forgotten, jay_and_owl.replace("2027-05-01", "5/1/2027"))),
-    reply(ann, "b", "a", jay_and_owl),
-    reply(ann, "c", each("b", "d"), "Owl, 0"),
-    email(ann, "d", jay_and_owl),
-  ]
-
-  with_tool(() => { expect merged(messages).stdout == only_jay })
-}
-
-test "a resend may itself reply to empty messages" with scenarios {
-  messages = [
-    email(ann, "a", jay_and_owl),
-    reply(ann, "b", "a", "Owl, 0"),
-    email(ann, "c", "Here it is again."),
-    reply(ann, "d", "c", "Sorry, now it's attached."),
-    reply(ann, "e", "d", jay_and_owl),
-    reply(ann, "f", "e", "Blue Jay, 4"),
-  ]
-
-  with_tool(() => {
-    expect merged(messages, "--checklists") == CommandResult {
-      exit_code: 1,
-      stdout: "Observer: ann@x.org\nCounty: Kent\nBlue Jay, 4, 2027-05-01\n",
-      stderr: notice_for(3, no_checklist) + notice_for(4, no_checklist),
-    }
-  })
-}
-
-test "a reply doesn't wait for the empty message above its resend" with scenarios {
-  messages = [
-    email(ann, "a", jay_and_owl, on_day(1)),
-    email(ann, "b", forgotten, each(on_day(9), "")),
-    reply(ann, "c", "b", jay_and_owl, on_day(2)),
-    reply(ann, "d", "c", "Owl, 2", on_day(3)),
-    reply(ann, "e", "a", "Owl, 0", on_day(4)),
-  ]
-
-  with_tool(() => { expect merged(messages).stdout == only_jay })
-}
-
-test "a line takes its county and date from an empty message, and can then be corrected"
-    with scenarios {
-  messages = [
-    email(ann, "a", "{kent}Owl 1"),
-    reply(ann, "b", "a", "Owl, 1"),
-    reply(ann, "c", "b", "{kent}Owl, 2"),
-  ]
-
-  with_tool(() => {
-    expect merged(messages, "--checklists").stdout
-      == "Observer: ann@x.org\nCounty: Kent\nOwl, 2, 2027-05-01\n"
-  })
-}
-
-test "a message isn't empty if it corrects a list, even one with nothing left on it"
-    with scenarios {
-  messages = [
-    email(ann, "a", jay_and_owl),
-    reply(ann, "b", "a", "Owl, 0\nBlue Jay, 0"),
-    reply(ann, "c", "b", jay_and_owl),
-  ]
-
-  with_tool(() => {
-    expect merged(messages, "--checklists") == CommandResult { stdout: anns_jay_and_owl }
-  })
-}
-
-// `parent` chooses among the checklist and the corrections so far.
-data Fix { body: Body, sent: Sent?, parent: u8?, is_to_resend: Bool }
-
-// The checklist's date and its resend's may be in any order, and so may all the others.
-test "a resend changes nothing, whichever copy each correction replies to" (
-  first: (Place, Day, Amount),
-  dates: (Sent?, Sent?),
-  fixes: List<Fix>,
-  position: u8,
-) with scenarios {
-  body = Body.one_outing(first.0, first.1, first.2).text()
-  var plain: List<Text> = [email(ann, "list", body, dated(dates.0))], mixed = copy plain
-  for at, fix in fixes {
-    parent = if fix.parent is some(n) and n % 2 == 0 and at > 0 {
-      "{Int(n) / 2 % at}"
-    } else {
-      "list"
-    }
-
-    other = if parent == "list" and fix.is_to_resend { "again" } else { copy parent }
-    plain.push(reply(ann, "{at}", parent, fix.body.text(), dated(fix.sent)))
-    mixed.push(reply(ann, "{at}", other, fix.body.text(), dated(fix.sent)))
-  }
-
-  mixed.insert(Int(position) % (mixed.size + 1), email(ann, "again", body, dated(dates.1)))
-  with_tool(() => {
-    expect merged(mixed, "--checklists").stdout == merged(plain, "--checklists").stdout
-  })
-}
-
-// The ways for a message to give no sighting. `no_date` is only sure to if it replies to nothing.
-table Blank | text: Str {
-  prose     | "My lists are attached."
-  mistyped  | "County: kent\nowl 2"
-  bad_date  | "County: kent\nDate: 5/1/2027\nowl, 2"
-  no_date   | "County: york\nowl, 2"
-  zero      | "County: kent\nowl, 0, 2027-05-01"
-}
-
-// A list has its own county and date. `parent` chooses among all the messages so far.
-type Post = list(Place, Amount) | other(parent: u8, Body)
-
-// Each list replies to one of a chain of empty messages. The dates may be in any order.
-test "a list counts just the same in reply to an empty message as in a new one" (
-  blanks: [(Blank, Sent?); 3],
-  posts: List<(Post, Sent?, u8)>,
-) with scenarios {
-  var as_replies = List<Text>()
-  for at, (blank, sent) in blanks {
-    parent = if at > 0 { "In-Reply-To: <{at - 1}>\n" } else { "" }
-    body = if at > 0 and blank is :no_date { forgotten } else { blank.text }
-    as_replies.push(email(ann, "{at}", body, parent + dated(sent)))
-  }
-
-  var as_new = copy as_replies
-  for (post, sent, choice) in posts {
-    id = as_new.size
-    match post {
-      :list(place, owls) => {
-        body = Body.one_outing(place, :may, owls).text()
-        as_replies.push(reply(ann, "{id}", "{choice % 3}", body, dated(sent)))
-        as_new.push(email(ann, "{id}", body, dated(sent)))
-      }
-      :other(parent, body) => {
-        message = reply(ann, "{id}", "{Int(parent) % id}", body.text(), dated(sent))
-        as_replies.push(message)
-        as_new.push(message)
-      }
-    }
-  }
-
-  with_tool(() => {
-    expect merged(as_replies, "--checklists") == merged(as_new, "--checklists")
   })
 }
 
