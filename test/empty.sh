@@ -2,22 +2,17 @@
 # Runs the built program on a thread of 50,000 empty messages, newest first. A list replies to each,
 # and a 0 to that list. Each Jay's count keeps the lists from being resends of each other.
 set -eu
+. "$(dirname "$0")/helpers.sh"
 
-awk 'function send(id, parent, body) {
-  printf "From - Sat May  1 09:00:00 2027\nFrom: ann@x.org\nMessage-ID: <%s>\n", id
-  printf "In-Reply-To: <%s>\n\n%s\n\n", parent, body
-}
-BEGIN {
+generate 'BEGIN {
   for (n = 50000; n > 0; n--) {
-    send("fix" n, "list" n, "Owl, 0")
-    send("list" n, "empty" n, "County: Kent\nDate: 2027-05-01\nOwl, 1\nJay, " n)
-    send("empty" n, "empty" (n - 1), "It is attached.")
+    send(ann, "fix" n, "Owl, 0", in_reply_to("list" n))
+    send(ann, "list" n, kent "Owl, 1\nJay, " n, in_reply_to("empty" n))
+    send(ann, "empty" n, "It is attached.", in_reply_to("empty" (n - 1)))
   }
 }' > inbox
 
-code=0
-"$PROGRAM" --checklists inbox > out 2> err || code=$?
-test "$code" = 1
+expect_exit 1 "$PROGRAM" --checklists inbox
 test "$(grep -c 'no checklist was found$' err)" = 50000
 test "$(wc -l < err)" -eq 50000
 test "$(grep -c '^Observer' out)" = 50000

@@ -2,9 +2,11 @@
 # Runs the built program on one HTML message with 50,000 style rules, each of which hides a line
 # that's 200,000 badly nested elements deep.
 set -eu
+. "$(dirname "$0")/helpers.sh"
 
-awk 'BEGIN {
-  printf "From - Sat May  1 09:00:00 2027\nFrom: ann@x.org\nContent-Type: text/html\n\n<style>\n"
+generate 'BEGIN {
+  start(ann, "", "Content-Type: text/html\n")
+  print "<style>"
   for (n = 0; n < 50000; n++) printf "#z%d { display: none }\n", n
   print "</style><p>County: Kent<p>Date: 2027-05-01"
   for (n = 0; n < 100000; n++) print "<b><section></b></i>"

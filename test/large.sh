@@ -3,20 +3,17 @@
 # sent twice. Every checklist has a rarity too, which a reply that comes before it retracts. Its
 # count keeps the checklists from being resends of each other.
 set -eu
+. "$(dirname "$0")/helpers.sh"
 
-awk 'function header(id, n) {
-  printf "From - Sat May  1 09:00:00 2027\nFrom: o%d@x.org\nMessage-ID: <%s%d>\n", n % 300, id, n
-}
-function word(n) { return sprintf("%c%c", 97 + int(n / 26), 97 + n % 26) }
-BEGIN {
+generate 'BEGIN {
   for (n = 0; n < 20000; n++) {
-    header("fix", n)
-    printf "In-Reply-To: <list%d>\n\nDodo, 0\n\n", n
+    observer = "o" (n % 300) "@x.org"
+    send(observer, "fix" n, "Dodo, 0", in_reply_to("list" n))
     for (copy = 0; copy < 2; copy++) {
-      header("list", n)
-      printf "\nCounty: %s\nDate: 2027-05-%02d\n", word(n % 10), 28 - int(n / 10) % 28
+      start(observer, "list" n)
+      printf "County: %s\nDate: 2027-05-%02d\n", word(n % 10, 2), 28 - int(n / 10) % 28
       printf "Dodo, %d\n", n + 1
-      for (s = 0; s < 50; s++) printf "Warbler %s, %d\n", word(s), s + 1
+      for (s = 0; s < 50; s++) printf "Warbler %s, %d\n", word(s, 2), s + 1
       print ""
     }
   }
