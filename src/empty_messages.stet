@@ -9,7 +9,7 @@ import ./order
 // Makes a new message of each list that replies to its sender's own empty message. This has to come
 // before the messages are put in order, since a new message waits for nothing and may be a resend.
 pub fn detach_lists(take messages: List<Message>) -> List<Message> {
-  proved require inbox.has_no_resends(messages)
+  proved require inbox.has_no_duplicates(messages)
 
   // Just those lists lose their parents, and nothing else changes.
   spec sent = old messages
@@ -52,7 +52,7 @@ pub fn detach_lists(take messages: List<Message>) -> List<Message> {
 // A line such as "Owl, 1" gives a sighting only if there's a county and a date to inherit by its
 // turn. So each checklist that begins with no sighting is worked out here, as a draft.
 fn find(messages: [Message]) -> List<Bool> {
-  proved require inbox.has_no_resends(messages)
+  proved require inbox.has_no_duplicates(messages)
   claim result.size == messages.size
   claim every at in 0..messages.size { is_judged_right(messages, result, at) }
 

@@ -39,7 +39,7 @@ pub type Ledger {
   }
 
   // No Message-ID takes effect twice, and each leads to a checklist of its sender's.
-  claim inbox.has_no_resends(@history)
+  claim inbox.has_no_duplicates(@history)
   claim every id, _ in @positions { @history.any(message => message.id == id) }
   claim every message in @history { @remembers(message) }
 

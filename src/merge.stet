@@ -55,13 +55,15 @@ pub fn of(take received: Inbox) -> (Ledger, List<Text>) {
   (book, notices.flat_map(lines => lines))
 }
 
-// Only here for its claim: a resend changes no checklist and no notice.
-pub fn is_unchanged_by(received: Inbox, resend: Message) -> Bool {
-  claim if resend.id is not none and received.messages.any(seen => seen.id == resend.id) { result }
+// Only here for its claim: a duplicate changes no checklist and no notice.
+pub fn is_unchanged_by(received: Inbox, duplicate: Message) -> Bool {
+  claim if duplicate.id is not none and received.messages.any(seen => seen.id == duplicate.id) {
+    result
+  }
 
-  var with_resend = copy received
-  with_resend.add(resend)
+  var with_duplicate = copy received
+  with_duplicate.add(duplicate)
   (book, notices) = of(received)
-  (new_book, new_notices) = of(with_resend)
+  (new_book, new_notices) = of(with_duplicate)
   new_book.checklists == book.checklists and new_notices == notices
 }

@@ -19,7 +19,7 @@ fn turn_of(messages: [Message], at: Size) -> Turn {
 // waits for the message that it answers. A resend goes directly after the message that it repeats,
 // so that replies to either wait equally long. `groups` is from `resends.groups_of`.
 pub fn of(messages: [Message], groups: [Size]) -> List<Size> {
-  proved require inbox.has_no_resends(messages) and groups.size == messages.size
+  proved require inbox.has_no_duplicates(messages) and groups.size == messages.size
 
   // Each message comes once.
   claim every at in result { at < messages.size }
@@ -171,7 +171,7 @@ pub fn is_no_correction(messages: [Message], parents: [Size?], at: Size) -> Bool
 
 // The position of the message that each one answers, if that's in the inbox.
 pub fn parents_of(messages: [Message]) -> List<Size?> {
-  proved require inbox.has_no_resends(messages)
+  proved require inbox.has_no_duplicates(messages)
   claim are_parents(messages, result)
 
   var positions = Map<Text, Size>()

@@ -1,4 +1,4 @@
-// Finds the messages that have the same checklist, whatever their Message-IDs.
+// Finds resends, which have the sightings of an earlier checklist but not its Message-ID.
 import time
 import ./checklist
 import ./mail { Message }

@@ -1,7 +1,7 @@
 #!/bin/sh
 # Runs the built program on decades of a busy club's mail: 20,000 checklists of 50 species, each
-# sent twice. Every checklist has a rarity too, which a reply that comes before it retracts. Its
-# count keeps the checklists from being resends of each other.
+# with a duplicate. Every checklist has a rarity too, which a reply that comes before it retracts.
+# Its count keeps the checklists from being resends of each other.
 set -eu
 . "$(dirname "$0")/helpers.sh"
 

@@ -21,7 +21,7 @@ test "a retraction passes the first-seen date on, and the last one removes the s
     messages.push(reply(ann, "d", "b", "Jay, 0"))
     expect merged(messages) == CommandResult {}
 
-    // A late resend doesn't bring it back.
+    // A late duplicate doesn't bring it back.
     expect merged(messages + [messages[0]]) == CommandResult {}
   })
 }

@@ -13,7 +13,8 @@ test "a Message-ID that's been seen changes nothing, in any file" with scenarios
   })
 }
 
-test "the first copy of a Message-ID is the one that's read, even if it's damaged" with scenarios {
+test "the first message with a Message-ID is the one that's read, even if it's damaged"
+    with scenarios {
   with_tool(() => {
     cut_short = email(ann, "1", "--b\n\n{kent}Jay, 1", as_multipart)
     expect merged([cut_short, email(ann, "1", "{kent}Jay, 1\nOwl, 1")]) == CommandResult {

@@ -64,14 +64,14 @@ pub fn Row.text(self) -> Text {
 
 pub fn Body.text(self) -> Text { @rows().map(row => "{row.text()}\n").join("") }
 
-// `parent` and `resent` choose among the letters so far. A resend reuses that letter's Message-ID.
-// `copied` is sent as an unmarked copy of an old message, so the model takes no notice of it.
-// `repeated` chooses an earlier letter too, whose body is sent in place of this one's.
+// `parent`, `same_id_as` and `same_body_as` choose among the letters so far. Reusing a Message-ID
+// makes this one a duplicate, and reusing a body may make it a resend. `copied` is sent as an
+// unmarked copy of an old message, so the model takes no notice of it.
 pub data Letter {
   who: Who,
   parent: u8? = none,
-  resent: u8? = none,
-  repeated: u8? = none,
+  same_id_as: u8? = none,
+  same_body_as: u8? = none,
   body: Body,
   copied: Body? = none,
 }

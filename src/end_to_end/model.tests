@@ -162,12 +162,12 @@ pub fn model_year_lists(sheets: [Sheet]) -> Text {
 // Returns the messages that the letters are sent as, and the checklists and warnings that should
 // come of them.
 pub fn modeled(letters: [Letter], is_newest_first: Bool) -> (List<Text>, List<Sheet>, List<Text>) {
-  var originals = List<Text>(), resends = List<Text>(), warnings = List<Text>()
+  var originals = List<Text>(), duplicates = List<Text>(), warnings = List<Text>()
   var sheets = List<Sheet>(), sheet_of = List<Size>(), as_started = List<Sheet>()
   var bodies = List<Body>(), empty = Set<Int>()
   for drawn in letters {
     sent = originals.size
-    body = if drawn.repeated is some(n) and n % 3 == 0 and sent > 0 {
+    body = if drawn.same_body_as is some(n) and n % 3 == 0 and sent > 0 {
       copy bodies[Int(n) / 3 % sent]
     } else {
       drawn.body
@@ -175,8 +175,8 @@ pub fn modeled(letters: [Letter], is_newest_first: Bool) -> (List<Text>, List<Sh
 
     letter = Letter { ..drawn, body }
     parent = if sent == 0 { none } else { letter.parent.map(n => Int(n) % sent) }
-    if letter.resent is some(n) and n % 3 == 0 and sent > 0 {
-      resends.push(letter_text(letter, Int(n) / 3 % sent, parent))
+    if letter.same_id_as is some(n) and n % 3 == 0 and sent > 0 {
+      duplicates.push(letter_text(letter, Int(n) / 3 % sent, parent))
       continue
     }
 
@@ -206,7 +206,7 @@ pub fn modeled(letters: [Letter], is_newest_first: Bool) -> (List<Text>, List<Sh
   }
 
   if is_newest_first { originals.reverse() }
-  (originals + resends, sheets, warnings)
+  (originals + duplicates, sheets, warnings)
 }
 
 // The model's club list always has Kent, and the jay as a species.
