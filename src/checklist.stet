@@ -239,10 +239,11 @@ fn replace_lines(edit sightings: List<Sighting>, entries: [Entry], usual: Outing
     if warning_for(entry, change, zeroed) is some(problem) { found.push(problem) }
   }
 
-  // A zero takes off every sighting of that record, so only an added one can stand in its place.
+  // A zero takes off all of that bird on that outing, so only an added one can stand in its place.
   prove every sighting in sightings {
-    not is_zeroed(entries, sighting)
-      or every other in sightings { retracted.has(other) or not is_same_record(other, sighting) }
+    not is_zeroed(entries, sighting) or every other in sightings {
+      retracted.has(other) or not is_same_bird_and_outing(other, sighting)
+    }
   }
 
   sightings.retain(sighting => not retracted.has(sighting))

@@ -151,17 +151,19 @@ spec fn is_redated(entries: [Entry], sighting: Sighting) -> Bool {
 }
 
 // Whether they're of one species, in one county on one date.
-spec fn is_same_record(a: Sighting, b: Sighting) -> Bool {
+spec fn is_same_bird_and_outing(a: Sighting, b: Sighting) -> Bool {
   a.species.key == b.species.key and a.county.key == b.county.key and a.date == b.date
 }
 
 spec fn is_standing(after: [Sighting], sighting: Sighting) -> Bool {
-  any other in after { is_same_record(other, sighting) }
+  any other in after { is_same_bird_and_outing(other, sighting) }
 }
 
 spec fn is_reported(found: [Problem], reason: Reason, sighting: Sighting) -> Bool {
   any problem in found {
-    problem.reason == reason and problem.earlier is some(other) and is_same_record(other, sighting)
+    problem.reason == reason
+      and problem.earlier is some(other)
+      and is_same_bird_and_outing(other, sighting)
   }
 }
 

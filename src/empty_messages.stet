@@ -118,7 +118,7 @@ spec fn has_sighting(message: Message) -> Bool {
 }
 
 spec fn is_own_reply(messages: [Message], reply: Int, parent: Int) -> Bool {
-  order.is_reply(messages, reply, parent)
+  order.replies_to(messages, reply, parent)
     and reply != parent
     and messages[reply].sender?.address == messages[parent].sender?.address
 }

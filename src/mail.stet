@@ -44,7 +44,7 @@ fn parent_of(headers: mime.Headers) -> Text? {
 }
 
 // A message is a reply even if its headers have no Message-ID that can be read.
-fn is_reply(headers: mime.Headers) -> Bool {
+fn has_reply_headers(headers: mime.Headers) -> Bool {
   headers.get("in-reply-to") is not none or headers.get("references") is not none
 }
 
@@ -78,7 +78,7 @@ fn sender_of(headers: mime.Headers) -> Observer? {
 fn read_content(root: mime.Part) -> Submission {
   var found = List<Problem>()
   body = root.body_parts("text/plain")
-  var texts = own_texts(body, is_reply(root.headers), edit found)
+  var texts = own_texts(body, has_reply_headers(root.headers), edit found)
 
   // Text with a file name may have been read as the body already.
   in_body = Set.of(body.map(part => (part.body_start, part.end)))

@@ -35,7 +35,7 @@ pub fn of(take received: Inbox) -> (Ledger, List<Text>) {
   prove every step, at in positions {
     if ledger.is_early(book.history, step) {
       any later in step..positions.size {
-        order.is_reply(messages, at, positions[later])
+        order.replies_to(messages, at, positions[later])
           and messages[positions[later]].sender?.address == messages[at].sender?.address
           and not positions[..step].has(positions[later])
       }
@@ -43,7 +43,7 @@ pub fn of(take received: Inbox) -> (Ledger, List<Text>) {
   }
 
   prove every at in 0..messages.size {
-    if order.is_reply(messages, at, at) { order.is_in_circle(messages, at) }
+    if order.replies_to(messages, at, at) { order.is_in_circle(messages, at) }
   } by {
     order.self_reply_is_circle(messages, at)
   }

@@ -1,7 +1,7 @@
 // What the claims about the order of messages say. Messages are named by their positions.
 part of order
 
-pub spec fn is_reply(messages: [Message], reply: Int, parent: Int) -> Bool {
+pub spec fn replies_to(messages: [Message], reply: Int, parent: Int) -> Bool {
   0 <= reply < messages.size
     and 0 <= parent < messages.size
     and messages[reply].reply_to is not none
@@ -16,24 +16,24 @@ pub spec fn is_in_circle(messages: [Message], at: Size) -> Bool {
 spec fn is_circle(messages: [Message], circle: [Size]) -> Bool {
   circle.size >= 2
     and circle[0] == circle[circle.size - 1]
-    and every step in 1..circle.size { is_reply(messages, circle[step - 1], circle[step]) }
+    and every step in 1..circle.size { replies_to(messages, circle[step - 1], circle[step]) }
 }
 
 pub proof fn self_reply_is_circle(messages: [Message], at: Size) {
-  claim if is_reply(messages, at, at) { is_in_circle(messages, at) }
+  claim if replies_to(messages, at, at) { is_in_circle(messages, at) }
 
   circle: List<Size> = [at, at]
-  prove if is_reply(messages, at, at) { circle.has(at) and is_circle(messages, circle) }
+  prove if replies_to(messages, at, at) { circle.has(at) and is_circle(messages, circle) }
 }
 
 spec fn is_waiting(messages: [Message], at: Int, done: [Size]) -> Bool {
-  any parent in 0..messages.size { is_reply(messages, at, parent) and not done.has(parent) }
+  any parent in 0..messages.size { replies_to(messages, at, parent) and not done.has(parent) }
 }
 
 // Whether the message answers no other message from its own sender.
 pub spec fn would_begin(messages: [Message], at: Int) -> Bool {
   0 <= at < messages.size and every parent in 0..messages.size {
-    not is_reply(messages, at, parent)
+    not replies_to(messages, at, parent)
       or parent == at
       or messages[parent].sender?.address != messages[at].sender?.address
   }
@@ -103,8 +103,8 @@ spec fn is_earlier(messages: [Message], a: Int, b: Int) -> Bool {
 
 spec fn are_parents(messages: [Message], parents: [Size?]) -> Bool {
   parents.size == messages.size and every at, parent in parents {
-    (if parent is some(other) { is_reply(messages, at, other) } else { true })
-      and every other in 0..messages.size { not is_reply(messages, at, other) or parent == other }
+    (if parent is some(other) { replies_to(messages, at, other) } else { true })
+      and every other in 0..messages.size { not replies_to(messages, at, other) or parent == other }
   }
 }
 

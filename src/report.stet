@@ -39,14 +39,14 @@ pub fn year_lists(firsts: Map<Tick, FirstSeen>) -> Text {
 }
 
 // The sighting whose spellings are printed.
-fn shown(first: FirstSeen) -> read Sighting { first.records[0].sighting }
+fn shown(first: FirstSeen) -> read Sighting { first.credits[0].sighting }
 
 fn cells_of(first: FirstSeen) -> List<Text> {
-  var observers = first.records.map(record => record.observer)
+  var observers = first.credits.map(credit => credit.observer)
   observers.sort_by(observer => observer.address[..])
   observers.dedup_by(observer => observer.address[..])
-  credit = observers.map(observer => observer.name).join("; ")
-  ["{first.date}", shown(first).species.text, credit]
+  credited = observers.map(observer => observer.name).join("; ")
+  ["{first.date}", shown(first).species.text, credited]
 }
 
 // Writes each checklist that has any sightings, in the form that observers send.

@@ -30,9 +30,9 @@ spec fn is_same_sighting(a: Entry, b: Entry) -> Bool {
 }
 
 // A sighting without its spellings. `birds` is -1 if they weren't counted.
-data Record { species: Str, birds: Int, county: Str, date: time.Date }
+data SightingKey { species: Str, birds: Int, county: Str, date: time.Date }
 
-Record is Ordered
+SightingKey is Ordered
 
 // Gives each message a number, which it shares just with those that have its sender and its
 // sightings. One with no sender or no sightings shares it with none.
@@ -74,32 +74,32 @@ pub fn groups_of(messages: [Message]) -> List<Size> {
 
 // Who sent a message, and the sightings that it would start a checklist with, in order and once
 // each.
-data Fingerprint { address: Str, records: List<Record> }
+data Fingerprint { address: Str, sightings: List<SightingKey> }
 
 fn fingerprint(message: Message) -> Fingerprint? {
   sender = message.sender else return none
-  records = records_of(message.content.entries)
-  if records.is_empty() { none } else { Fingerprint { address: sender.address, records } }
+  sightings = keys_of(message.content.entries)
+  if sightings.is_empty() { none } else { Fingerprint { address: sender.address, sightings } }
 }
 
-fn records_of(entries: [Entry]) -> List<Record> {
+fn keys_of(entries: [Entry]) -> List<SightingKey> {
   claim result.strictly_sorted((a, b) => a < b)
-  claim every record in result {
-    any entry in entries { record_of(entry) == record }
+  claim every key in result {
+    any entry in entries { key_of(entry) == key }
   }
 
   claim every entry in entries {
-    if record_of(entry) is some(record) { result.has(record) }
+    if key_of(entry) is some(key) { result.has(key) }
   }
 
-  var records = entries.filter_map(entry => record_of(entry))
-  records.sort()
-  records.dedup()
-  records
+  var keys = entries.filter_map(entry => key_of(entry))
+  keys.sort()
+  keys.dedup()
+  keys
 }
 
 // A new checklist has no county or date for a line to inherit.
-fn record_of(entry: Entry) -> Record? {
+fn key_of(entry: Entry) -> SightingKey? {
   birds = match entry.line.count {
     :counted(0) => return none
     :counted(birds) => birds
@@ -107,18 +107,16 @@ fn record_of(entry: Entry) -> Record? {
   }
 
   county = entry.outing.county else return none
-  Record { species: entry.species.key, birds, county: county.key, date: try entry.outing.date }
+  SightingKey { species: entry.species.key, birds, county: county.key, date: try entry.outing.date }
 }
 
 proof fn fingerprints_agree(a: Message, b: Message) {
   claim is_same_checklist(a, b) == (fingerprint(a) is not none and fingerprint(a) == fingerprint(b))
 
-  first = records_of(a.content.entries)
-  second = records_of(b.content.entries)
-  prove has_all(a.content.entries, b.content.entries)
-    == every record in second { first.has(record) }
-  prove has_all(b.content.entries, a.content.entries)
-    == every record in first { second.has(record) }
+  first = keys_of(a.content.entries)
+  second = keys_of(b.content.entries)
+  prove has_all(a.content.entries, b.content.entries) == every key in second { first.has(key) }
+  prove has_all(b.content.entries, a.content.entries) == every key in first { second.has(key) }
   if has_all(a.content.entries, b.content.entries)
       and has_all(b.content.entries, a.content.entries) {
     same_members_sorted(first, second, (x, y) => x < y)

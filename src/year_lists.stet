@@ -6,11 +6,11 @@ import ./club_list { ClubList }
 // A row of a year list. `county` and `species` are the keys of their names.
 pub data Tick { county: Text, year: Int, species: Text }
 
-// `sighting` has the names that it's listed under, so a form's has its species'.
-pub data Record { sighting: Sighting, observer: Observer }
+// A sighting and its observer. It has the names that it's listed under, so a form has its species'.
+pub data Credit { sighting: Sighting, observer: Observer }
 
-// The earliest date for a tick, with every record of it on that day.
-pub data FirstSeen { date: time.Date, records: List<Record> }
+// The earliest date for a tick, with a credit for each sighting of it on that day.
+pub data FirstSeen { date: time.Date, credits: List<Credit> }
 
 pub fn tick_of(sighting: Sighting) -> Tick {
   Tick { county: sighting.county.key, year: sighting.date.year, species: sighting.species.key }
@@ -33,9 +33,9 @@ pub fn first_seen(checklists: [Checklist], club: ClubList? = none) -> Map<Tick, 
   // keys are the row's, so no species is listed twice.
   claim if club is some(known) {
     every tick, first in result {
-      every record in first.records {
-        known.counties.get(tick.county) == record.sighting.county
-          and known.has_species(record.sighting.species)
+      every credit in first.credits {
+        known.counties.get(tick.county) == credit.sighting.county
+          and known.has_species(credit.sighting.species)
       }
     }
   }
@@ -44,7 +44,7 @@ pub fn first_seen(checklists: [Checklist], club: ClubList? = none) -> Map<Tick, 
   for list in checklists {
     for sighting in list.sightings {
       listed = as_listed(sighting, club) else continue
-      add(edit firsts, Record { sighting: listed, observer: list.observer })
+      add(edit firsts, Credit { sighting: listed, observer: list.observer })
     }
   }
 
@@ -59,11 +59,11 @@ fn as_listed(sighting: Sighting, club: ClubList?) -> Sighting? {
   Sighting { species: try bird.counts_as, count: sighting.count, county, date: sighting.date }
 }
 
-fn add(edit firsts: Map<Tick, FirstSeen>, take record: Record) {
-  date = record.sighting.date
-  edit first = firsts.get_or_insert(tick_of(record.sighting), FirstSeen { date, records: [] })
-  if date < first.date { first = FirstSeen { date, records: [] } }
-  if date == first.date { first.records.push(record) }
+fn add(edit firsts: Map<Tick, FirstSeen>, take credit: Credit) {
+  date = credit.sighting.date
+  edit first = firsts.get_or_insert(tick_of(credit.sighting), FirstSeen { date, credits: [] })
+  if date < first.date { first = FirstSeen { date, credits: [] } }
+  if date == first.date { first.credits.push(credit) }
 }
 
 spec fn counted_as(sighting: Sighting, club: ClubList?) -> Sighting? {
@@ -80,22 +80,22 @@ spec fn counted_as(sighting: Sighting, club: ClubList?) -> Sighting? {
 spec fn is_covered(firsts: Map<Tick, FirstSeen>, sighting: Sighting, observer: Observer) -> Bool {
   firsts.get(tick_of(sighting)) is some(first)
     and first.date <= sighting.date
-    and (first.date != sighting.date or first.records.has(Record { sighting, observer }))
+    and (first.date != sighting.date or first.credits.has(Credit { sighting, observer }))
 }
 
 spec fn is_backed(checklists: [Checklist], club: ClubList?, tick: Tick, first: FirstSeen) -> Bool {
-  first.records.size > 0 and every record in first.records {
-    record.sighting.county.key == tick.county
-      and record.sighting.species.key == tick.species
-      and record.sighting.date.year == tick.year
-      and record.sighting.date == first.date
-      and stands(checklists, club, record)
+  first.credits.size > 0 and every credit in first.credits {
+    credit.sighting.county.key == tick.county
+      and credit.sighting.species.key == tick.species
+      and credit.sighting.date.year == tick.year
+      and credit.sighting.date == first.date
+      and stands(checklists, club, credit)
   }
 }
 
-spec fn stands(checklists: [Checklist], club: ClubList?, record: Record) -> Bool {
+spec fn stands(checklists: [Checklist], club: ClubList?, credit: Credit) -> Bool {
   any list in checklists {
-    list.observer == record.observer
-      and any sighting in list.sightings { counted_as(sighting, club) == record.sighting }
+    list.observer == credit.observer
+      and any sighting in list.sightings { counted_as(sighting, club) == credit.sighting }
   }
 }

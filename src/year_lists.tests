@@ -8,7 +8,7 @@ fn checklist_by(name: Str, text: Text) -> Checklist {
 
 fn summary(checklists: [Checklist]) -> List<Text> {
   first_seen(checklists).map((tick, first) => {
-    observers = first.records.map(record => record.observer.name).join("+")
+    observers = first.credits.map(credit => credit.observer.name).join("+")
     "{tick.county} {tick.year} {tick.species} {first.date} {observers}"
   })
 }
