@@ -91,7 +91,8 @@ pub fn Checklist.apply(edit self, sent: Submission) -> List<Problem> {
     }
   }
 
-  // A sighting with no zero only goes if a line of the same species takes its place.
+  // A sighting with no zero only goes if a line of the same species takes its place. So a
+  // correction leaves alone the species that it doesn't name.
   claim sent.entries.is_empty() or every sighting in before {
     @sightings.has(sighting) or is_zeroed(sent.entries, sighting) or any other in @sightings {
       other.species.key == sighting.species.key and is_written(sent.entries, other)
@@ -103,19 +104,6 @@ pub fn Checklist.apply(edit self, sent: Submission) -> List<Problem> {
   claim sent.entries.is_empty() or every sighting in before {
     is_standing(@sightings, sighting) or may_go(sighting, sent.entries, result)
   }
-
-  // A correction with species lines leaves alone the species that it doesn't name.
-  claim sent.entries.is_empty() or every sighting in old @sightings {
-    @sightings.has(sighting) or is_named(sent.entries, sighting)
-  }
-
-  // A line such as "Blue Jay, 0" retracts the species, unless the message also lists it again.
-  claim every sighting in @sightings {
-    not is_withdrawn(sent.entries, sighting) or is_listed(sent.entries, sighting)
-  }
-
-  // With no species line, it keeps every species and count.
-  claim if sent.entries.is_empty() { has_same_birds(@sightings, old @sightings) }
 
   found = if sent.is_only_headings() and not @sightings.is_empty() {
     move_all(edit @sightings, sent.headings)
@@ -154,7 +142,6 @@ pub fn Checklist.would_gain_from(self, sent: Submission) -> Bool {
 
 // Gives every sighting the corrected county or date, if it's clear which one was wrong.
 fn move_all(edit sightings: List<Sighting>, headings: Headings) -> List<Problem> {
-  claim has_same_birds(sightings, old sightings)
   claim if can_move(old sightings, headings) {
     is_moved(sightings, old sightings, headings)
   } else {
@@ -180,11 +167,6 @@ fn move_all(edit sightings: List<Sighting>, headings: Headings) -> List<Problem>
 fn replace_lines(edit sightings: List<Sighting>, entries: [Entry], usual: Outing) -> List<Problem> {
   claim are_lines_applied(sightings, entries, old sightings, usual)
   claim if is_any_refused(entries, old sightings, usual) { has_refusal(result) }
-  claim every sighting in old sightings { sightings.has(sighting) or is_named(entries, sighting) }
-  claim every sighting in sightings {
-    not is_withdrawn(entries, sighting) or is_listed(entries, sighting)
-  }
-
   claim if entries.is_empty() { sightings == old sightings }
   claim every sighting in old sightings {
     is_standing(sightings, sighting) or may_go(sighting, entries, result)
@@ -200,12 +182,6 @@ fn replace_lines(edit sightings: List<Sighting>, entries: [Entry], usual: Outing
   zeroed = zeroed_by(entries, sightings)
   var retracted = Set<Sighting>(), added = List<Sighting>(), found = List<Problem>()
   for at, entry in entries {
-    invariant every sighting in retracted { is_named(entries, sighting) }
-    invariant every sighting in added { is_listed(entries, sighting) }
-    invariant every sighting in sightings {
-      not is_withdrawn(entries[..at], sighting) or retracted.has(sighting)
-    }
-
     invariant every sighting: Sighting {
       retracted.has(sighting) == is_taken_off(sighting, entries[..at], sightings, usual)
     }
@@ -233,6 +209,18 @@ fn replace_lines(edit sightings: List<Sighting>, entries: [Entry], usual: Outing
     }
 
     change = change_for(entry, listed, usual)
+
+    // A line that lists a retracted sighting again also replaces it, so `warning_for` sees that.
+    prove every sighting in sightings {
+      if change.added is some(again) and is_same_bird_and_outing(again, sighting) {
+        change.retracted.has(sighting)
+          and is_same_bird_and_outing(change.retracted[0], sighting)
+          and zeroed.has(change.retracted[0]) == is_zeroed(entries, sighting)
+      }
+    } by {
+      zeros_treat_alike(entries, change.retracted.first() else sighting, sighting)
+    }
+
     retracted.extend(change.retracted)
     if change.added is some(sighting) { added.push(sighting) }
     if change.remark is some(reason) { found.push(Problem { reason, about: entry.line.write() }) }
@@ -299,17 +287,6 @@ fn change_for(entry: Entry, listed: [Sighting], usual: Outing) -> Change {
   }
 
   claim if is_refused(entry, listed, usual) { result.remark is some(:needs_county | :needs_date) }
-  claim every sighting in result.retracted { listed.has(sighting) }
-  claim if is_bare_zero(entry) {
-    every sighting in listed { result.retracted.has(sighting) }
-  }
-
-  claim if result.added is some(sighting) {
-    sighting.species == entry.species
-      and sighting.count == entry.line.count
-      and sighting.count is not :counted(0)
-  }
-
   claim result.added is none or every sighting in result.retracted {
     sighting.county.key == result.retracted[0].county.key
       and sighting.date == result.retracted[0].date

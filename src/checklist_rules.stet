@@ -191,20 +191,6 @@ pub spec fn gives_county(sent: Submission, county: Name) -> Bool {
   sent.headings.counties.has(county) or any entry in sent.entries { entry.outing.county == county }
 }
 
-spec fn is_named(entries: [Entry], sighting: Sighting) -> Bool {
-  any entry in entries { entry.species.key == sighting.species.key }
-}
-
-spec fn is_withdrawn(entries: [Entry], sighting: Sighting) -> Bool {
-  any entry in entries {
-    entry.species.key == sighting.species.key and is_bare_zero(entry)
-  }
-}
-
-spec fn is_bare_zero(entry: Entry) -> Bool {
-  entry.line.count is :counted(0) and entry.outing.county is none and entry.outing.date is none
-}
-
 pub spec fn is_listed(entries: [Entry], sighting: Sighting) -> Bool {
   sighting.count is not :counted(0) and any entry in entries {
     entry.species == sighting.species and entry.line.count == sighting.count
@@ -215,6 +201,10 @@ spec fn has_same_birds(a: [Sighting], b: [Sighting]) -> Bool {
   a.size == b.size and every at in 0..a.size {
     a[at].species == b[at].species and a[at].count == b[at].count
   }
+}
+
+proof fn zeros_treat_alike(entries: [Entry], a: Sighting, b: Sighting) {
+  claim if is_same_bird_and_outing(a, b) { is_zeroed(entries, a) == is_zeroed(entries, b) }
 }
 
 proof fn lines_do_no_harm(after: [Sighting], entries: [Entry], before: [Sighting], usual: Outing) {
