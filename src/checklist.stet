@@ -28,8 +28,11 @@ pub fn Checklist.new(take observer: Observer) -> Checklist {
   Checklist { observer, sightings: [], headings: Headings {} }
 }
 
-// Applies the checklist's first message or a correction, and returns all that's wrong with it.
-pub fn Checklist.apply(edit self, sent: Submission) -> List<Problem> {
+// What came of a message: all that's wrong with it, and whether any of its lines was counted.
+pub data Outcome { problems: List<Problem>, gave_sighting: Bool = false }
+
+// Applies the checklist's first message or a correction.
+pub fn Checklist.apply(edit self, sent: Submission) -> Outcome {
   claim @observer == old @observer
 
   // A species line takes off the sightings that it's about, and no others. One with a count puts
@@ -37,7 +40,8 @@ pub fn Checklist.apply(edit self, sent: Submission) -> List<Problem> {
   spec before = old @sightings
   spec inherited = shared_by(before, old @headings)
   claim sent.entries.is_empty() or are_lines_applied(@sightings, sent.entries, before, inherited)
-  claim if is_any_refused(sent.entries, before, inherited) { has_refusal(result) }
+  claim if is_any_refused(sent.entries, before, inherited) { has_refusal(result.problems) }
+  claim result.gave_sighting == is_any_counted(sent.entries, before, inherited)
 
   // With no species line, it moves every sighting if that's clearly meant, and otherwise none.
   claim if sent.entries.is_empty() {
@@ -87,7 +91,7 @@ pub fn Checklist.apply(edit self, sent: Submission) -> List<Problem> {
   // If a retracted species is left standing in that county on that date, the compiler is told.
   claim every sighting in before {
     if is_zeroed(sent.entries, sighting) and is_standing(@sightings, sighting) {
-      is_reported(result, :listed_again, sighting)
+      is_reported(result.problems, :listed_again, sighting)
     }
   }
 
@@ -102,42 +106,28 @@ pub fn Checklist.apply(edit self, sent: Submission) -> List<Problem> {
   // A species line never takes a sighting off its county or its date without a notice, unless
   // there's a 0 for it, or a line that changes only its date and has that date on it.
   claim sent.entries.is_empty() or every sighting in before {
-    is_standing(@sightings, sighting) or may_go(sighting, sent.entries, result)
+    is_standing(@sightings, sighting) or may_go(sighting, sent.entries, result.problems)
   }
 
-  found = if sent.is_only_headings() and not @sightings.is_empty() {
-    move_all(edit @sightings, sent.headings)
+  outcome = if sent.is_only_headings() and not @sightings.is_empty() {
+    Outcome { problems: move_all(edit @sightings, sent.headings) }
   } else {
     usual = outing_of(@sightings, @headings)
-    remarks = replace_lines(edit @sightings, sent.entries, usual)
+    of_lines = replace_lines(edit @sightings, sent.entries, usual)
     proof lines_do_no_harm(@sightings, sent.entries, before, inherited)
-    sent.problems + remarks
+    Outcome { ..of_lines, problems: sent.problems + of_lines.problems }
   }
 
   if not sent.headings.counties.is_empty() { @headings.counties = sent.headings.counties }
   if not sent.headings.dates.is_empty() { @headings.dates = sent.headings.dates }
-  found
+  outcome
 }
 
 // What `apply` makes of the checklist, and what it reports. Claims can't call `apply` itself.
 pub fn Checklist.applied(self, sent: Submission) -> (Checklist, List<Problem>) {
   var list = copy self
-  found = list.apply(sent)
-  (list, found)
-}
-
-// Whether `apply` would count any of these lines as a sighting.
-pub fn Checklist.would_gain_from(self, sent: Submission) -> Bool {
-  claim result == any entry in sent.entries {
-    sighting_for(entry, listed_for(entry, @sightings), shared_by(@sightings, @headings)) is not none
-  }
-
-  usual = outing_of(@sightings, @headings)
-  by_species = @sightings.group_by(sighting => sighting.species.key)
-  sent.entries.any(entry => {
-    listed: [Sighting] = by_species.get(entry.species.key) else []
-    change_for(entry, listed, usual).added is not none
-  })
+  outcome = list.apply(sent)
+  (list, outcome.problems)
 }
 
 // Gives every sighting the corrected county or date, if it's clear which one was wrong.
@@ -164,17 +154,18 @@ fn move_all(edit sightings: List<Sighting>, headings: Headings) -> List<Problem>
 }
 
 // Each line is compared with the checklist as it was, so one line can't replace another.
-fn replace_lines(edit sightings: List<Sighting>, entries: [Entry], usual: Outing) -> List<Problem> {
+fn replace_lines(edit sightings: List<Sighting>, entries: [Entry], usual: Outing) -> Outcome {
   claim are_lines_applied(sightings, entries, old sightings, usual)
-  claim if is_any_refused(entries, old sightings, usual) { has_refusal(result) }
+  claim if is_any_refused(entries, old sightings, usual) { has_refusal(result.problems) }
+  claim result.gave_sighting == is_any_counted(entries, old sightings, usual)
   claim if entries.is_empty() { sightings == old sightings }
   claim every sighting in old sightings {
-    is_standing(sightings, sighting) or may_go(sighting, entries, result)
+    is_standing(sightings, sighting) or may_go(sighting, entries, result.problems)
   }
 
   claim every sighting in old sightings {
     if is_zeroed(entries, sighting) and is_standing(sightings, sighting) {
-      is_reported(result, :listed_again, sighting)
+      is_reported(result.problems, :listed_again, sighting)
     }
   }
 
@@ -190,6 +181,7 @@ fn replace_lines(edit sightings: List<Sighting>, entries: [Entry], usual: Outing
       added.has(sighting) == is_put_on(sighting, entries[..at], sightings, usual)
     }
 
+    invariant added.is_empty() == not is_any_counted(entries[..at], sightings, usual)
     invariant if is_any_refused(entries[..at], sightings, usual) { has_refusal(found) }
     invariant every sighting in retracted {
       is_standing(added, sighting) or may_go(sighting, entries, found)
@@ -234,9 +226,10 @@ fn replace_lines(edit sightings: List<Sighting>, entries: [Entry], usual: Outing
     }
   }
 
+  gave_sighting = not added.is_empty()
   sightings.retain(sighting => not retracted.has(sighting))
   sightings.append(added)
-  found
+  Outcome { problems: found, gave_sighting }
 }
 
 // The sightings that the lines with a count of 0 retract.

@@ -1,7 +1,10 @@
 // Sends each text in turn to one checklist. Returns its sightings, and then all the problems.
 fn after(texts: [Text]) -> List<Text> {
   var checklist = Checklist(Observer { address: "ann@x.org", name: "Ann" }), found = List<Problem>()
-  for text in texts { found.append(checklist.apply(submission.read([text]))) }
+  for text in texts {
+    found.append(checklist.apply(submission.read([text])).problems)
+  }
+
   standing = checklist.sightings.map(seen => "{seen.county.text}: {seen.line().write()}")
 
   standing + found.map(problem => "{problem.reason.name}: {problem.about}")

@@ -33,6 +33,12 @@ spec fn is_put_on(sighting: Sighting, entries: [Entry], before: [Sighting], usua
   }
 }
 
+spec fn is_any_counted(entries: [Entry], before: [Sighting], usual: Outing) -> Bool {
+  any entry in entries {
+    sighting_for(entry, listed_for(entry, before), usual) is not none
+  }
+}
+
 spec fn is_any_refused(entries: [Entry], before: [Sighting], usual: Outing) -> Bool {
   any entry in entries { is_refused(entry, listed_for(entry, before), usual) }
 }

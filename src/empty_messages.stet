@@ -95,8 +95,8 @@ fn find(messages: [Message]) -> List<Bool> {
     draft = if corrected is some(parent) { draft_of.get(parent) else continue } else { drafts.size }
     if draft == drafts.size { drafts.push(Checklist(sender)) }
     draft_of[at] = draft
-    is_empty[at] = is_empty_above and not drafts[draft].would_gain_from(message.content)
-    _ = drafts[draft].apply(message.content)
+    outcome = drafts[draft].apply(message.content)
+    is_empty[at] = is_empty_above and not outcome.gave_sighting
   }
 
   is_empty

@@ -170,7 +170,7 @@ pub fn Ledger.receive(edit self, message: Message, group: Size) -> List<Problem>
 
   // A resend is only read for its problems, which are those that it would have as a new checklist.
   var found = if resent is none {
-    @checklists[at].apply(message.content)
+    @checklists[at].apply(message.content).problems
   } else {
     Checklist(sender).applied(message.content).1
   }

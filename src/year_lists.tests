@@ -2,7 +2,7 @@ import ./submission
 
 fn checklist_by(name: Str, text: Text) -> Checklist {
   var list = Checklist(Observer { address: "{name}@x.org", name })
-  expect list.apply(submission.read([text])) == []
+  expect list.apply(submission.read([text])).problems == []
   list
 }
 
