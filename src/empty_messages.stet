@@ -5,6 +5,7 @@ import ./checklist { Checklist }
 import ./inbox
 import ./mail { Message }
 import ./order
+import ./threads
 
 // Makes a new message of each list that replies to its sender's own empty message. This has to come
 // before the messages are put in order, since a new message waits for nothing and may be a resend.
@@ -13,10 +14,10 @@ pub fn detach_lists(take messages: List<Message>) -> List<Message> {
 
   // Just those lists lose their parents, and nothing else changes.
   spec sent = old messages
-  spec empty = find(sent)
+  spec empty = find(sent, threads.corrected_parents(sent, threads.parents_of(sent)))
   claim result.size == sent.size and every at, message in sent {
     if has_sighting(message)
-        and any parent in 0..sent.size { is_own_reply(sent, at, parent) and empty[parent] } {
+        and any parent in 0..sent.size { threads.corrects(sent, at, parent) and empty[parent] } {
       result[at] == Message { ..message, reply_to: none }
     } else {
       result[at] == message
@@ -26,17 +27,16 @@ pub fn detach_lists(take messages: List<Message>) -> List<Message> {
   // A correction of a list is never cut off from it.
   claim every at in 0..sent.size {
     every parent in 0..sent.size {
-      if is_own_reply(sent, at, parent) and has_sighting(sent[parent]) { result[at] == sent[at] }
+      if threads.corrects(sent, at, parent) and has_sighting(sent[parent]) {
+        result[at] == sent[at]
+      }
     }
   }
 
-  parents = order.parents_of(messages)
-  is_empty = find(messages)
+  corrected = threads.corrected_parents(messages, threads.parents_of(messages))
+  is_empty = find(messages, corrected)
   is_new = List.filled_by(messages.size, at => {
-    parents[at] is some(parent)
-      and is_empty[parent]
-      and not order.is_no_correction(messages, parents, at)
-      and has_full_line(messages[at])
+    corrected[at] is some(parent) and is_empty[parent] and has_full_line(messages[at])
   })
 
   var detached = messages
@@ -51,12 +51,11 @@ pub fn detach_lists(take messages: List<Message>) -> List<Message> {
 //
 // A line such as "Owl, 1" gives a sighting only if there's a county and a date to inherit by its
 // turn. So each checklist that begins with no sighting is worked out here, as a draft.
-fn find(messages: [Message]) -> List<Bool> {
-  proved require inbox.has_no_duplicates(messages)
+fn find(messages: [Message], corrected: [Size?]) -> List<Bool> {
+  proved require inbox.has_no_duplicates(messages) and threads.are_corrected(messages, corrected)
   claim result.size == messages.size
   claim every at in 0..messages.size { is_judged_right(messages, result, at) }
 
-  parents = order.parents_of(messages)
   var is_empty = List.filled(messages.size, false), is_done = List.filled(messages.size, false)
   var drafts = List<Checklist>(), draft_of = Map<Size, Size>()
 
@@ -75,24 +74,19 @@ fn find(messages: [Message]) -> List<Bool> {
 
     invariant every other in 0..messages.size {
       not is_done[other]
-        or order.is_in_circle(messages, other)
-        or (if parents[other] is some(parent) { is_done[parent] } else { true })
+        or threads.is_in_circle(messages, other)
+        or (if corrected[other] is some(parent) { is_done[parent] } else { true })
     }
 
     is_done[at] = true
     message = messages[at]
     sender = message.sender else continue
-    corrected = if parents[at] is some(parent)
-        and is_done[parent]
-        and not order.is_no_correction(messages, parents, at) {
-      parent
-    } else {
-      none
-    }
 
-    is_empty_above = if corrected is some(parent) { is_empty[parent] } else { true }
+    // The message that goes first in a circle is judged as if it corrected nothing.
+    above = if corrected[at] is some(parent) and is_done[parent] { parent } else { none }
+    is_empty_above = if above is some(parent) { is_empty[parent] } else { true }
     if is_empty_above and has_full_line(message) { continue }
-    draft = if corrected is some(parent) { draft_of.get(parent) else continue } else { drafts.size }
+    draft = if above is some(parent) { draft_of.get(parent) else continue } else { drafts.size }
     if draft == drafts.size { drafts.push(Checklist(sender)) }
     draft_of[at] = draft
     outcome = drafts[draft].apply(message.content)
@@ -117,20 +111,14 @@ spec fn has_sighting(message: Message) -> Bool {
   any entry in message.content.entries { checklist.in_full(entry) is not none }
 }
 
-spec fn is_own_reply(messages: [Message], reply: Int, parent: Int) -> Bool {
-  order.replies_to(messages, reply, parent)
-    and reply != parent
-    and messages[reply].sender?.address == messages[parent].sender?.address
-}
-
 // This leaves open a circle, and a reply to an empty message whose lines may inherit.
 spec fn is_judged_right(messages: [Message], is_empty: [Bool], at: Size) -> Bool {
   message = messages.get(at) else return false
   if is_empty.size != messages.size { return false }
   if message.sender is none or has_sighting(message) { return not is_empty[at] }
-  if order.would_begin(messages, at) { return is_empty[at] }
-  order.is_in_circle(messages, at) or every parent in 0..messages.size {
-    if is_own_reply(messages, at, parent) {
+  if threads.corrects_nothing(messages, at) { return is_empty[at] }
+  threads.is_in_circle(messages, at) or every parent in 0..messages.size {
+    if threads.corrects(messages, at, parent) {
       if message.content.entries.all(entry => entry.line.count is :counted(0)) {
         is_empty[at] == is_empty[parent]
       } else {

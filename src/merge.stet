@@ -6,6 +6,7 @@ import ./mail { Message }
 import ./order
 import ./report
 import ./resends
+import ./threads
 
 // Returns the corrected checklists, and a notice for each problem, in the inbox's order.
 pub fn of(take received: Inbox) -> (Ledger, List<Text>) {
@@ -16,7 +17,7 @@ pub fn of(take received: Inbox) -> (Ledger, List<Text>) {
 
   // Every reply to its sender's own checklist has taken effect on it, wherever it is in the inbox.
   claim every step, at in turns {
-    result.0.has_taken_effect(step) or order.is_in_circle(taken, at)
+    result.0.has_taken_effect(step) or threads.is_in_circle(taken, at)
   }
 
   messages = empty_messages.detach_lists(received.messages)
@@ -35,7 +36,7 @@ pub fn of(take received: Inbox) -> (Ledger, List<Text>) {
   prove every step, at in positions {
     if ledger.is_early(book.history, step) {
       any later in step..positions.size {
-        order.replies_to(messages, at, positions[later])
+        threads.replies_to(messages, at, positions[later])
           and messages[positions[later]].sender?.address == messages[at].sender?.address
           and not positions[..step].has(positions[later])
       }
@@ -43,13 +44,13 @@ pub fn of(take received: Inbox) -> (Ledger, List<Text>) {
   }
 
   prove every at in 0..messages.size {
-    if order.replies_to(messages, at, at) { order.is_in_circle(messages, at) }
+    if threads.replies_to(messages, at, at) { threads.is_in_circle(messages, at) }
   } by {
-    order.self_reply_is_circle(messages, at)
+    threads.self_reply_is_circle(messages, at)
   }
 
   prove every step, at in positions {
-    if ledger.is_early(book.history, step) { order.is_in_circle(messages, at) }
+    if ledger.is_early(book.history, step) { threads.is_in_circle(messages, at) }
   }
 
   (book, notices.flat_map(lines => lines))

@@ -4,6 +4,7 @@ part order_rules
 
 import ./inbox
 import ./mail { Message }
+import ./threads
 
 // Sorts by time, with undated messages last and ties in the inbox's order.
 data Turn { is_undated: Bool, sent_at: Moment, at: Size }
@@ -35,7 +36,8 @@ pub fn of(messages: [Message], groups: [Size]) -> List<Size> {
   // No correction can take effect after a checklist but before one of its resends.
   claim keeps_resends_together(messages, groups, result)
 
-  parents = parents_of(messages)
+  parents = threads.parents_of(messages)
+  corrected = threads.corrected_parents(messages, parents)
   var ready = Heap<Turn>(), replies = List.filled(messages.size, List<Size>())
   for at, parent in parents {
     invariant replies.size == messages.size
@@ -67,7 +69,7 @@ pub fn of(messages: [Message], groups: [Size]) -> List<Size> {
   var order = List<Size>(), is_placed = List.filled(messages.size, false)
   var unplaced = List
     .filled_by(messages.size, at => Size(at))
-    .filter(at => is_no_correction(messages, parents, at))
+    .filter(at => corrected[at] is none)
     .group_by(at => groups[at])
   var resends = List<Size>()
   loop {
@@ -92,12 +94,12 @@ pub fn of(messages: [Message], groups: [Size]) -> List<Size> {
     // A group leaves `unplaced` when its first message is placed, and the rest wait in `resends`.
     invariant every group, members in unplaced {
       every at in members {
-        at < messages.size and groups[at] == group and would_begin(messages, at)
+        at < messages.size and groups[at] == group and threads.corrects_nothing(messages, at)
       }
     }
 
     invariant every at in 0..messages.size {
-      not would_begin(messages, at)
+      not threads.corrects_nothing(messages, at)
         or if unplaced.get(groups[at]) is some(members) {
           members.has(at) and not is_placed[at]
         } else {
@@ -124,13 +126,13 @@ pub fn of(messages: [Message], groups: [Size]) -> List<Size> {
         continue
       }
 
-      circle = circle_above(parents, left.at)
+      circle = threads.circle_above(parents, left.at)
       circle.min_by(member => turn_of(messages, member)) else panic("a circle isn't empty")
     }
 
     if is_placed[at] { continue }
     prove is_repeat or has_every_twin(messages, groups, order)
-    prove is_repeat or is_free(parents, is_placed, at) or is_in_circle(messages, at)
+    prove is_repeat or is_free(parents, is_placed, at) or threads.is_in_circle(messages, at)
     prove is_repeat or every other in 0..messages.size {
       other == at
         or is_placed[other]
@@ -140,9 +142,7 @@ pub fn of(messages: [Message], groups: [Size]) -> List<Size> {
 
     is_placed[at] = true
     order.push(at)
-    if is_no_correction(messages, parents, at) and unplaced.swap_remove(groups[at]) is some(group) {
-      resends = group
-    }
+    if corrected[at] is none and unplaced.swap_remove(groups[at]) is some(group) { resends = group }
 
     for done, reply in replies[at] {
       invariant are_all_free(ready, messages, parents, is_placed)
@@ -159,55 +159,4 @@ pub fn of(messages: [Message], groups: [Size]) -> List<Size> {
   }
 
   order
-}
-
-// Whether the message answers no other message from its own sender.
-pub fn is_no_correction(messages: [Message], parents: [Size?], at: Size) -> Bool {
-  claim if are_parents(messages, parents) { result == would_begin(messages, at) }
-
-  parent = parents[at] else return true
-  parent == at or messages[parent].sender?.address != messages[at].sender?.address
-}
-
-// The position of the message that each one answers, if that's in the inbox.
-pub fn parents_of(messages: [Message]) -> List<Size?> {
-  proved require inbox.has_no_duplicates(messages)
-  claim are_parents(messages, result)
-
-  var positions = Map<Text, Size>()
-  for at, message in messages {
-    invariant every id, other in positions { other < at and messages[other].id == id }
-    invariant every other in 0..at {
-      if messages[other].id is some(id) { positions.get(id) == other }
-    }
-
-    if message.id is some(id) { positions[id] = at }
-  }
-
-  messages.map(message => positions.get(try message.reply_to))
-}
-
-// Follows replies up from `start` until one comes round again. The circle begins and ends with it.
-fn circle_above(parents: [Size?], start: Size) -> List<Size> {
-  claim result.size >= 2 and result[0] == result[result.size - 1]
-  claim every step in 1..result.size {
-    parents.get(result[step - 1]) is some(parent) and parent == result[step]
-  }
-
-  var path = List<Size>(), steps_to = Map<Size, Size>(), at = start
-  while not steps_to.has(at) {
-    invariant every other, step in steps_to { step < path.size and path[step] == other }
-    invariant every step in 1..path.size {
-      parents.get(path[step - 1]) is some(parent) and parent == path[step]
-    }
-
-    invariant path.is_empty() or (parents.get(path[path.size - 1]) is some(parent) and parent == at)
-
-    steps_to[at] = path.size
-    path.push(at)
-    at = parents[at] else panic("a message that's still waiting has a parent")
-  }
-
-  path.push(at)
-  path.split_off(steps_to[at])
 }

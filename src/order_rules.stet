@@ -1,41 +1,9 @@
 // What the claims about the order of messages say. Messages are named by their positions.
 part of order
 
-pub spec fn replies_to(messages: [Message], reply: Int, parent: Int) -> Bool {
-  0 <= reply < messages.size
-    and 0 <= parent < messages.size
-    and messages[reply].reply_to is not none
-    and messages[reply].reply_to == messages[parent].id
-}
-
-pub spec fn is_in_circle(messages: [Message], at: Size) -> Bool {
-  any circle: List<Size> { circle.has(at) and is_circle(messages, circle) }
-}
-
-// Each is a reply to the next, and the last is the first again.
-spec fn is_circle(messages: [Message], circle: [Size]) -> Bool {
-  circle.size >= 2
-    and circle[0] == circle[circle.size - 1]
-    and every step in 1..circle.size { replies_to(messages, circle[step - 1], circle[step]) }
-}
-
-pub proof fn self_reply_is_circle(messages: [Message], at: Size) {
-  claim if replies_to(messages, at, at) { is_in_circle(messages, at) }
-
-  circle: List<Size> = [at, at]
-  prove if replies_to(messages, at, at) { circle.has(at) and is_circle(messages, circle) }
-}
-
 spec fn is_waiting(messages: [Message], at: Int, done: [Size]) -> Bool {
-  any parent in 0..messages.size { replies_to(messages, at, parent) and not done.has(parent) }
-}
-
-// Whether the message answers no other message from its own sender.
-pub spec fn would_begin(messages: [Message], at: Int) -> Bool {
-  0 <= at < messages.size and every parent in 0..messages.size {
-    not replies_to(messages, at, parent)
-      or parent == at
-      or messages[parent].sender?.address != messages[at].sender?.address
+  any parent in 0..messages.size {
+    threads.replies_to(messages, at, parent) and not done.has(parent)
   }
 }
 
@@ -44,8 +12,8 @@ spec fn are_twins(messages: [Message], groups: [Size], a: Int, b: Int) -> Bool {
   0 <= a < groups.size
     and 0 <= b < groups.size
     and groups[a] == groups[b]
-    and would_begin(messages, a)
-    and would_begin(messages, b)
+    and threads.corrects_nothing(messages, a)
+    and threads.corrects_nothing(messages, b)
 }
 
 // Whether the message at this step repeats the one before it.
@@ -71,7 +39,7 @@ spec fn has_every_twin(messages: [Message], groups: [Size], done: [Size]) -> Boo
 pub spec fn follows_parents(messages: [Message], groups: [Size], order: [Size]) -> Bool {
   every step, at in order {
     not is_waiting(messages, at, order[..step])
-      or is_in_circle(messages, at)
+      or threads.is_in_circle(messages, at)
       or is_resend(messages, groups, order, step)
   }
 }
@@ -99,13 +67,6 @@ spec fn is_earlier(messages: [Message], a: Int, b: Int) -> Bool {
       (none, some(_)) => false
       (none, none) => a < b
     }
-}
-
-spec fn are_parents(messages: [Message], parents: [Size?]) -> Bool {
-  parents.size == messages.size and every at, parent in parents {
-    (if parent is some(other) { replies_to(messages, at, other) } else { true })
-      and every other in 0..messages.size { not replies_to(messages, at, other) or parent == other }
-  }
 }
 
 // Whether the message has no parent left to wait for.
