@@ -14,9 +14,9 @@ pub fn detach_lists(take messages: List<Message>) -> List<Message> {
 
   // Just those lists lose their parents, and nothing else changes.
   spec sent = old messages
-  spec empty = find(sent, threads.corrected_parents(sent, threads.parents_of(sent)))
+  spec empty = find_empty(sent, threads.corrected_parents(sent, threads.parents_of(sent)))
   claim result.size == sent.size and every at, message in sent {
-    if has_sighting(message)
+    if has_full_line(message)
         and any parent in 0..sent.size { threads.corrects(sent, at, parent) and empty[parent] } {
       result[at] == Message { ..message, reply_to: none }
     } else {
@@ -27,16 +27,16 @@ pub fn detach_lists(take messages: List<Message>) -> List<Message> {
   // A correction of a list is never cut off from it.
   claim every at in 0..sent.size {
     every parent in 0..sent.size {
-      if threads.corrects(sent, at, parent) and has_sighting(sent[parent]) {
+      if threads.corrects(sent, at, parent) and has_full_line(sent[parent]) {
         result[at] == sent[at]
       }
     }
   }
 
   corrected = threads.corrected_parents(messages, threads.parents_of(messages))
-  is_empty = find(messages, corrected)
+  is_empty = find_empty(messages, corrected)
   is_new = List.filled_by(messages.size, at => {
-    corrected[at] is some(parent) and is_empty[parent] and has_full_line(messages[at])
+    corrected[at] is some(parent) and is_empty[parent] and is_list(messages[at])
   })
 
   var detached = messages
@@ -51,7 +51,8 @@ pub fn detach_lists(take messages: List<Message>) -> List<Message> {
 //
 // A line such as "Owl, 1" gives a sighting only if there's a county and a date to inherit by its
 // turn. So each checklist that begins with no sighting is worked out here, as a draft.
-fn find(messages: [Message], corrected: [Size?]) -> List<Bool> {
+// `draft_of` gives the draft that each message began or corrected.
+fn find_empty(messages: [Message], corrected: [Size?]) -> List<Bool> {
   proved require inbox.has_no_duplicates(messages) and threads.are_corrected(messages, corrected)
   claim result.size == messages.size
   claim every at in 0..messages.size { is_judged_right(messages, result, at) }
@@ -85,9 +86,16 @@ fn find(messages: [Message], corrected: [Size?]) -> List<Bool> {
     // The message that goes first in a circle is judged as if it corrected nothing.
     above = if corrected[at] is some(parent) and is_done[parent] { parent } else { none }
     is_empty_above = if above is some(parent) { is_empty[parent] } else { true }
-    if is_empty_above and has_full_line(message) { continue }
-    draft = if above is some(parent) { draft_of.get(parent) else continue } else { drafts.size }
-    if draft == drafts.size { drafts.push(Checklist(sender)) }
+
+    // This list will be a new message, so it's part of no draft, and nor are its corrections.
+    if is_empty_above and is_list(message) { continue }
+    draft = if above is some(parent) {
+      draft_of.get(parent) else continue
+    } else {
+      drafts.push(Checklist(sender))
+      drafts.size - 1
+    }
+
     draft_of[at] = draft
     outcome = drafts[draft].apply(message.content)
     is_empty[at] = is_empty_above and not outcome.gave_sighting
@@ -96,9 +104,9 @@ fn find(messages: [Message], corrected: [Size?]) -> List<Bool> {
   is_empty
 }
 
-// Whether the message has a sighting whose county and date it gives itself.
-fn has_full_line(message: Message) -> Bool {
-  claim result == has_sighting(message)
+// A list has a full line, which is one with a count, a county and a date that it needn't inherit.
+fn is_list(message: Message) -> Bool {
+  claim result == has_full_line(message)
 
   message.content.entries.any(entry => {
     entry.line.count is not :counted(0)
@@ -107,7 +115,7 @@ fn has_full_line(message: Message) -> Bool {
   })
 }
 
-spec fn has_sighting(message: Message) -> Bool {
+spec fn has_full_line(message: Message) -> Bool {
   any entry in message.content.entries { checklist.in_full(entry) is not none }
 }
 
@@ -115,7 +123,7 @@ spec fn has_sighting(message: Message) -> Bool {
 spec fn is_judged_right(messages: [Message], is_empty: [Bool], at: Size) -> Bool {
   message = messages.get(at) else return false
   if is_empty.size != messages.size { return false }
-  if message.sender is none or has_sighting(message) { return not is_empty[at] }
+  if message.sender is none or has_full_line(message) { return not is_empty[at] }
   if threads.corrects_nothing(messages, at) { return is_empty[at] }
   threads.is_in_circle(messages, at) or every parent in 0..messages.size {
     if threads.corrects(messages, at, parent) {
