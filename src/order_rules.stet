@@ -79,15 +79,74 @@ spec fn is_free(parents: [Size?], is_placed: [Bool], at: Int) -> Bool {
     }
 }
 
-spec fn are_all_free(
-  ready: Heap<Turn>,
+spec fn is_turn(messages: [Message], turn: Turn) -> Bool {
+  turn.at < messages.size and turn == turn_of(messages, turn.at)
+}
+
+// Each message that corrects nothing is held with its whole group, is placed, or is due. Those that
+// are due repeat the last one that was placed.
+spec fn ResendQueue.is_up_to_date(
+  self,
+  messages: [Message],
+  groups: [Size],
+  order: [Size],
+  is_placed: [Bool],
+) -> Bool {
+  groups.size == messages.size
+    and is_placed.size == messages.size
+    and (every group, members in @held {
+      every at in members {
+        at < messages.size and groups[at] == group and threads.corrects_nothing(messages, at)
+      }
+    })
+    and (every at in 0..messages.size {
+      not threads.corrects_nothing(messages, at)
+        or if @held.get(groups[at]) is some(members) {
+          members.has(at) and not is_placed[at]
+        } else {
+          is_placed[at] or @due.has(at)
+        }
+    })
+    and every at in @due {
+      order.size > 0
+        and are_twins(messages, groups, order[order.size - 1], at)
+        and not @held.has(groups[at])
+    }
+}
+
+// Each reply is held at its parent. Only free messages are ready, and all of them are until they're
+// placed.
+spec fn TimeQueue.is_up_to_date(
+  self,
   messages: [Message],
   parents: [Size?],
   is_placed: [Bool],
 ) -> Bool {
-  is_heap(ready.items(), (a, b) => a < b) and every turn in ready.items() {
-    turn.at < messages.size
-      and turn == turn_of(messages, turn.at)
-      and is_free(parents, is_placed, turn.at)
-  }
+  @held.size == messages.size
+    and parents.size == messages.size
+    and is_placed.size == messages.size
+    and is_heap(@ready.items(), (a, b) => a < b)
+    and (every parent in 0..messages.size {
+      every turn in @held[parent] { is_turn(messages, turn) and parents[turn.at] == parent }
+    })
+    and (every at in 0..messages.size {
+      if parents[at] is some(parent) {
+        parent < messages.size and @held[parent].has(turn_of(messages, at))
+      }
+    })
+    and (every turn in @ready.items() {
+      is_turn(messages, turn) and is_free(parents, is_placed, turn.at)
+    })
+    and every at in 0..messages.size {
+      is_placed[at]
+        or not is_free(parents, is_placed, at)
+        or @ready.items().has(turn_of(messages, at))
+    }
+}
+
+// It has each message that's still to be placed.
+spec fn CircleQueue.is_up_to_date(self, messages: [Message], is_placed: [Bool]) -> Bool {
+  is_placed.size == messages.size
+    and (every turn in @latest_first { turn.at < messages.size })
+    and every at in 0..messages.size { is_placed[at] or @latest_first.has(turn_of(messages, at)) }
 }
