@@ -4,10 +4,11 @@ part of ledger
 spec data Start { step: Int }
 
 // The sender's own checklist that the message replies to.
-spec fn own_checklist(book: Ledger, message: Message) -> Size? {
+spec fn own_checklist(contents: Contents, message: Message) -> Size? {
   parent = message.reply_to else return none
-  at = book.positions.get(parent) else return none
-  if at < book.checklists.size and message.sender?.address == book.checklists[at].observer.address {
+  at = contents.positions.get(parent) else return none
+  if at < contents.checklists.size
+      and message.sender?.address == contents.checklists[at].observer.address {
     at
   } else {
     none
@@ -15,12 +16,12 @@ spec fn own_checklist(book: Ledger, message: Message) -> Size? {
 }
 
 // Whether the checklist began with just this message's sightings, and from its sender.
-spec fn Ledger.began_like(self, at: Int, message: Message) -> Bool {
+spec fn Contents.began_like(self, at: Int, message: Message) -> Bool {
   step = @starts.get(at)?.step else return false
   @history.get(step) is some(first) and resends.is_same_checklist(first, message)
 }
 
-spec fn Ledger.remembers(self, message: Message) -> Bool {
+spec fn Contents.remembers(self, message: Message) -> Bool {
   sender = message.sender else return true
   id = message.id else return true
   @positions.get(id) is some(at)
@@ -41,7 +42,7 @@ pub spec fn is_early(history: [Message], step: Int) -> Bool {
 // If the message at this step replies to its sender's own checklist, it's part of that checklist.
 // What its zeros agree with is gone, unless it or a later correction lists that again or moves the
 // list.
-pub spec fn Ledger.has_taken_effect(self, step: Int) -> Bool {
+pub spec fn Contents.has_taken_effect(self, step: Int) -> Bool {
   message = @history.get(step) else return false
   at = own_checklist(self, message) else return true
   (if message.id is some(id) { @positions.get(id) == at } else { true })
@@ -50,7 +51,7 @@ pub spec fn Ledger.has_taken_effect(self, step: Int) -> Bool {
     }
 }
 
-spec fn Ledger.is_restored(self, step: Int, at: Int, sighting: Sighting) -> Bool {
+spec fn Contents.is_restored(self, step: Int, at: Int, sighting: Sighting) -> Bool {
   opaque
   0 <= step and any later in step..@history.size {
     own_checklist(self, @history[later]) == at and may_restore(@history[later], sighting)
@@ -68,7 +69,7 @@ spec fn may_move(message: Message) -> Bool {
 }
 
 // Whether the message at this step corrected nothing, and repeats the one that began the checklist.
-spec fn Ledger.is_resend(self, step: Int, at: Int) -> Bool {
+spec fn Contents.is_resend(self, step: Int, at: Int) -> Bool {
   message = @history.get(step) else return false
   first = @starts.get(at)?.step else return false
   first < step
@@ -77,7 +78,7 @@ spec fn Ledger.is_resend(self, step: Int, at: Int) -> Bool {
 }
 
 // Only a later correction of the same checklist can take off one of this message's full lines.
-spec fn Ledger.is_still_counted(self, step: Int) -> Bool {
+spec fn Contents.is_still_counted(self, step: Int) -> Bool {
   message = @history.get(step) else return false
   id = message.id else return true
   at = @positions.get(id) else return true
@@ -89,7 +90,7 @@ spec fn Ledger.is_still_counted(self, step: Int) -> Bool {
   }
 }
 
-spec fn Ledger.is_changed(self, step: Int, at: Int, sighting: Sighting) -> Bool {
+spec fn Contents.is_changed(self, step: Int, at: Int, sighting: Sighting) -> Bool {
   opaque
   0 <= step and any later in step + 1..@history.size {
     own_checklist(self, @history[later]) == at and may_change(@history[later], sighting)
@@ -121,10 +122,4 @@ spec fn is_backed(list: Checklist, history: [Message]) -> Bool {
 
 spec fn is_by(message: Message, list: Checklist) -> Bool {
   message.sender?.address == list.observer.address
-}
-
-proof fn stays_backed(before: Checklist, after: Checklist, history: [Message], message: Message) {
-  require is_backed(before, history), history.has(message), is_by(message, before)
-  require after == before.applied(message.content).0
-  claim is_backed(after, history)
 }

@@ -73,13 +73,13 @@ fn run(options: Options) -> Bool {
   (book, mail_notices) = merge.of(received)
   var notices = mail_notices
   if club is some(known) {
-    for list in book.checklists { notices.append(report.unknown_notices(list, known)) }
+    for list in book.checklists() { notices.append(report.unknown_notices(list, known)) }
   }
 
   output = if options.checklists {
-    report.checklists(book.checklists)
+    report.checklists(book.checklists())
   } else {
-    report.year_lists(year_lists.first_seen(book.checklists, club))
+    report.year_lists(year_lists.first_seen(book.checklists(), club))
   }
 
   io.with_stdout(print => print(output)) catch e {

@@ -95,6 +95,6 @@ test "damaged input doesn't hang the program" (position: u16, new_byte: u8?) {
   _ = tasks.isolated(limits: tasks.Limits { cpu: :total(1s), memory: 1 << 28 }, () => {
     var received = Inbox()
     received.add(mail.read(input, Origin { file: "inbox", number: 1 }))
-    report.year_lists(year_lists.first_seen(merge.of(received).0.checklists)).size
+    report.year_lists(year_lists.first_seen(merge.of(received).0.checklists())).size
   })
 }

@@ -13,11 +13,11 @@ pub fn of(take received: Inbox) -> (Ledger, List<Text>) {
   // The ledger gets every message once, in order, so its own claims are about the whole inbox.
   spec taken = empty_messages.detach_lists((old received).messages)
   spec turns = order.of(taken, resends.groups_of(taken))
-  claim result.0.history == turns.map(at => taken[at])
+  claim result.0.contents.history == turns.map(at => taken[at])
 
   // Every reply to its sender's own checklist has taken effect on it, wherever it is in the inbox.
   claim every step, at in turns {
-    result.0.has_taken_effect(step) or threads.is_in_circle(taken, at)
+    result.0.contents.has_taken_effect(step) or threads.is_in_circle(taken, at)
   }
 
   messages = empty_messages.detach_lists(received.messages)
@@ -25,8 +25,8 @@ pub fn of(take received: Inbox) -> (Ledger, List<Text>) {
   groups = resends.groups_of(messages)
   positions = order.of(messages, groups)
   for step, at in positions {
-    invariant book.history == positions[..step].map(done => messages[done])
-    invariant book.groups == positions[..step].map(done => groups[done])
+    invariant book.contents.history == positions[..step].map(done => messages[done])
+    invariant book.contents.groups == positions[..step].map(done => groups[done])
 
     message = messages[at]
     notices[at] = book.receive(message, groups[at]).map(problem => report.notice(message, problem))
@@ -34,7 +34,7 @@ pub fn of(take received: Inbox) -> (Ledger, List<Text>) {
 
   // Only a resend or a circle goes ahead of its parent, and a resend's parent isn't its sender's.
   prove every step, at in positions {
-    if ledger.is_early(book.history, step) {
+    if ledger.is_early(book.contents.history, step) {
       any later in step..positions.size {
         threads.replies_to(messages, at, positions[later])
           and messages[positions[later]].sender?.address == messages[at].sender?.address
@@ -50,7 +50,7 @@ pub fn of(take received: Inbox) -> (Ledger, List<Text>) {
   }
 
   prove every step, at in positions {
-    if ledger.is_early(book.history, step) { threads.is_in_circle(messages, at) }
+    if ledger.is_early(book.contents.history, step) { threads.is_in_circle(messages, at) }
   }
 
   (book, notices.flat_map(lines => lines))
@@ -66,5 +66,5 @@ pub fn is_unchanged_by(received: Inbox, duplicate: Message) -> Bool {
   with_duplicate.add(duplicate)
   (book, notices) = of(received)
   (new_book, new_notices) = of(with_duplicate)
-  new_book.checklists == book.checklists and new_notices == notices
+  new_book.checklists() == book.checklists() and new_notices == notices
 }
