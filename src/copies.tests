@@ -34,6 +34,12 @@ test "a From line starts a copy only if a Subject line is within the next 11" {
   expect own(far) == far
 }
 
+test "a paragraph's margins don't count toward those 11 lines, but other blank lines do" {
+  header = "Jay, 1\nFrom: Ann\n{"To: club\n".repeat(10)}"
+  expect own("{header}{margin}\n {margin}\nSubject: List") == "Jay, 1"
+  expect own("{header}\nSubject: List") == "{header}\nSubject: List"
+}
+
 test "a Subject line in a copy doesn't hide the lines above it" {
   expect own("From: my yard\nJay, 1\nAnn wrote:\nSubject: List") == "From: my yard\nJay, 1"
 }

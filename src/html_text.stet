@@ -1,5 +1,6 @@
 // The text of a message that was sent only as HTML, as some phones do.
 import html
+import ./copies
 import ./html_styles { Styles }
 
 type Role =
@@ -35,11 +36,6 @@ table role_of(tag: Str) -> Role {
 }
 
 fn Role.is_in_line(self) -> Bool { self is :hidden | :struck | :line_break | :in_line }
-
-// The blank line above or below a paragraph has a form feed, to tell it from one that was typed.
-const margin: Str = "\u{c}"
-
-pub fn is_margin(written: Str) -> Bool { written.ends_with(margin) and written.is_blank() }
 
 // Returns the lines that a reader would see, without any that are struck out, and with a ">" line
 // in place of each quotation.
@@ -114,7 +110,7 @@ fn Page.start(edit self, tag: html.Tag) {
   @close_before(tag.name)
   element = @element_for(tag)
   if element.role is :quotation and not @is_hidden() {
-    @add_break("\n>\n")
+    @add_break("\n{copies.quotation_mark}\n")
   } else {
     @add_edge(element)
   }
@@ -207,7 +203,7 @@ fn Page.add_edge(edit self, element: Element) {
     :quotation => @add_break("\n\n")
     :paragraph => {
       @end_line()
-      if element.look.is_displayed { @add_break("{margin}\n") }
+      if element.look.is_displayed { @add_break("{copies.margin}\n") }
     }
     :block | :preformatted => @end_line()
     :line_break => @add_break("\n")

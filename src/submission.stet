@@ -67,15 +67,30 @@ pub fn has_checklist(text: Str) -> Bool {
 // A line's text, with each run of whitespace made one space, and what it was read as.
 data Row { text: Text, kind: Kind }
 
-type Kind = blank | county(Name?) | date(time.Date?) | species(Line) | other
+// A `quoting` line is part of a quotation, or an attribution such as "Ann wrote:".
+type Kind = blank | quoting | county(Name?) | date(time.Date?) | species(Line) | other
 
 fn Row.new(written: Str) -> Row {
   text = unicode.words(written.trim_prefix("\u{feff}")).join(" ")
   Row { kind: kind_of(text), text }
 }
 
+// An attribution that starts no copy, such as one above a quotation, is still in the text. If it's
+// wrapped, its first half has a date, and by itself would be reported as a mistyped sighting.
+fn rows_of(text: Str) -> List<Row> {
+  var rows = text.lines().map(written => Row(written))
+  for at in 1..rows.size {
+    if copies.is_wrapped_attribution(rows[at - 1].text, rows[at].text) {
+      rows[at - 1].kind = :quoting
+    }
+  }
+
+  rows
+}
+
 fn kind_of(text: Str) -> Kind {
-  if text.is_empty() or text.starts_with(">") or text.ends_with("wrote:") { return :blank }
+  if text.is_empty() { return :blank }
+  if copies.is_quoting(text) { return :quoting }
   if text.cut(':') is (label, some(after)) {
     value = without_asterisks(after)
     match without_asterisks(label).lower_ascii() {
@@ -93,6 +108,8 @@ fn without_asterisks(text: Str) -> Text { unicode.words(text.replace("*", "")).j
 
 fn Row.is_checklist(self) -> Bool { @kind is :county(_) | :date(_) | :species(_) }
 
+fn Row.ends_paragraph(self) -> Bool { @kind is :blank | :quoting }
+
 fn Row.starts_signature(self) -> Bool { @text == "--" }
 
 // Reads one text.
@@ -107,13 +124,7 @@ type Reader {
 }
 
 fn Reader.read(edit self, text: Str) {
-  var rows = text.lines().map(written => Row(written))
-  for at in 1..rows.size {
-    if copies.is_wrapped_attribution(rows[at - 1].text, rows[at].text) {
-      rows[at - 1].kind = :blank
-    }
-  }
-
+  rows = rows_of(text)
   signature_at = rows.find_where(row => row.starts_signature()) else rows.size
   own = rows[..signature_at]
 
@@ -121,7 +132,7 @@ fn Reader.read(edit self, text: Str) {
   top = own.find_where(row => row.is_checklist()) else own.size
   bottom = own.find_last_where(row => row.kind is :species(_)) else 0
   var start = 0
-  for paragraph in own.split_where(row => row.kind is :blank) {
+  for paragraph in own.split_where(row => row.ends_paragraph()) {
     is_list = top < start < bottom or paragraph.any(row => row.is_checklist())
     for row in paragraph { @read_row(row, is_list) }
     start += paragraph.size + 1
@@ -162,7 +173,7 @@ fn Reader.read_row(edit self, row: Row, is_in_list: Bool) {
     :other => if is_in_list or row.text.bytes.any(byte => byte.is_digit()) {
       @refuse(row, :unreadable_line)
     }
-    :blank => {}
+    :blank | :quoting => {}
   }
 }
 
