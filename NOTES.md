@@ -47,7 +47,7 @@ In the rules about corrections and their notices, a form is a species of its own
 - A reply that isn't to the sender's own checklist retracts nothing, and is reported if it has species lines. It counts as a new checklist or a resend, and a resend gets the notices that a new checklist would, apart from the "unknown" ones.
 - An empty message has a checklist of its own, which the replies that don't count as new correct. They can inherit its headings, and the message stays empty whatever they add.
 - A corrected line keeps the county and date that it doesn't give. An added species takes the checklist's, if it has just one of each among its sightings and the latest headings of each kind, even those of a correction that changed nothing. Otherwise the line is refused.
-- A count of 0 retracts only the sightings that agree with any date and county that it gives. Any other line replaces only those, if its species has several dates or counties on the checklist, and if none agrees it's added and reported.
+- A count of 0 retracts only the sightings that agree with any date and county that it gives. Any other line replaces all its species' sightings if they have one county and date. Otherwise it too replaces only those that agree, and if none does it's added and reported.
 - A line gets its "moved" notice even if another line of the message keeps the species at the old county and date.
 - A reply with only headings moves nothing if it has two of one kind, if the checklist has several such dates or counties, or if the reply is damaged or has a line or an attachment that's reported.
 - A line that was refused isn't kept, so a correction has to send it again. Its notice is printed as long as its message is in the inbox.

@@ -1,9 +1,11 @@
 # County Bird Checklist Merger
 
-Reads a bird club's inbox, exported as mbox, and prints each county's year list, with the date each species was first seen and by whom. A *duplicate*, which is a message whose Message-ID has been seen, is dropped. So is a checklist that's resent with a new Message-ID, and observers fix mistakes by replying to their own checklists.
+This command is for the person who compiles a bird club's records. Members email their checklists to the club, and it reads that inbox, exported as an mbox file. It prints each county's year list, with the date each species was first seen and by whom.
+
+Observers fix mistakes by replying to their own checklists. Mail that arrives twice counts once, whether it's a *duplicate*, which has a Message-ID that's been seen, or a *resend*, which has the same checklist in a new message.
 
 ## Running it
-Build it with `stet build`, and then:
+In this folder, build it with `stet build`, and then run it on the example inbox:
 
     $ tmp/main example/inbox.mbox
     Kent 2027: 4 species
@@ -12,7 +14,9 @@ Build it with `stet build`, and then:
     2027-05-01  Sharp-shinned Hawk  Ann Lee
     2027-05-02  Cooper's Hawk       Bob Ray
 
-It saves nothing, so give it the whole inbox each time, in one file or several, or on standard input. `--checklists` prints each checklist as it stands after corrections, in place of the year lists.
+Ann reported a Cooper's Hawk on May 1, and then corrected it in a reply, so Bob's on May 2 is the first.
+
+The tool saves nothing, so give it the whole inbox each time, in one file or several, or on standard input. `--checklists` prints each checklist as it stands after corrections, in place of the year lists.
 
 Messages and lines that couldn't be used as written are reported on standard error. The exit code is then 1, and the lists have everything else. It's 2 for a wrong option, an inbox that can't be read or a bad `--names` file, and 3 if output was lost.
 
@@ -114,63 +118,31 @@ Rules that hide and show are ranked as in a browser, on a wide screen, so those 
 - A message has no limit on its size, so crafted mail can slow a run until it's removed.
 
 ## What's proved
-Messages take effect one at a time, and a reply waits for its *parent*, the message that it answers. A *circle* is replies that answer each other, or a message that answers itself. A checklist *begins with* the sightings of its first message, which may have none. "A line with a count" means X or a count above 0, and a *full line* has a county and a date too.
+The proofs cover every inbox, from when its messages have been read until just before anything is printed. They say nothing of a run that crashes or never ends. The claims in src/ have the details.
 
-**Replies to an empty message**
-- A reply to the sender's own message is made a new message exactly when it has a full line, and its parent was found to be empty. Nothing else about any message changes. The rules below are about the messages after that, so they don't call such a list a reply.
-- A message with a full line is never found empty. One with none always is, if it has a sender and answers no other message of theirs.
-- Outside a circle, a reply to the sender's own message is found empty only if its parent is. If it has no line with a count, it's empty exactly when its parent is.
-
-**The inbox**
-- A message whose Message-ID is already in the inbox changes nothing in it, nor any checklist or notice. Every other message is kept, and takes effect exactly once.
-- Resends apart, the next message to take effect is always the earliest that isn't waiting for its parent, with undated ones last. A reply comes after its parent, unless it's a resend or is itself part of a circle of replies.
-- A reply to the sender's own checklist, or to one of its resends or corrections, is applied to that checklist, unless it's in a circle and came first. Any other message with a sender is a resend, or else begins a new checklist, even if no checklist was found in it. In each case its Message-ID leads to that checklist from then on.
-- A message that isn't a correction is a resend exactly when it has sightings, and an earlier checklist from the same address began with just the same ones. A resend changes no checklist, and has every problem to report that its lines would have in a new one.
-- So sending a checklist's first message again, as a new message, brings back no retracted bird. That holds too if either one replies to a message that was found empty. It doesn't cover a list that first came as a correction.
-- Nothing else takes effect between a checklist's first message and its resends, unless one of them is in a circle and answers another message of its sender's.
-- A checklist changes in no other way, and never changes hands.
-
-**One checklist or correction**
-- A line with a count, a county and a date is always counted. One that leaves out the county or date takes it from the sightings that it corrects, or else from the checklist. If those don't settle it, the line changes nothing, and the message gets a problem to report.
-- A line with a count replaces its species' sightings if they all have one county and date, and otherwise just those that agree with the county and date that it gives.
-- A count of 0 retracts the sightings of its species that agree with any county and date that it gives, and no others. Another line of the same message may list one again. If that species is then still in that county on that date, the message gets an "again" problem to report.
-- After a correction with species lines, each sighting was there before or is what one of those lines says. The species that it doesn't name are left alone.
-- If a species line takes a sighting off its county or its date, the message gets a "moved" problem to report, with that county and date. The exceptions are a sighting that a 0 in the message retracts, and a species that one of its lines gives a new date of its own and no other county.
-- A correction without species lines keeps every species and count, and moves all the sightings or none. It moves them to the county or date in its headings just if it has at most one heading of each kind, it has no damage and no other line or attachment that's reported, and the sightings all share the county or date that it changes.
-
-**Once the whole inbox is merged**
-- Every species, count, date and county on a checklist was written in some message from that observer's address.
-- No observer has two checklists that began with the same sightings, unless those were none.
-- A line with a count, a county and a date, in a message that has a sender and a Message-ID and isn't a resend, still stands, unless a later correction of that checklist names its species or has headings and no species lines.
-- What a zero retracted is still gone from that checklist, unless that message or a later correction lists it again, or a later correction has headings and no species lines. This holds wherever the reply is in the inbox, unless it's part of a circle. The same sighting on another checklist still stands.
-- A species is on a county's year list exactly when it has a sighting there, in that year, that still stands. Its date is the earliest of those, and the observers of that day, and no others, are credited. With `--names`, that's of the sightings that count, as below.
-
-**With the club's list**
-- Once a line of the file has been split into a label and names, each of its names means the first, and no other name changes its meaning. It's refused just if an earlier line has one of those names, among the counties or among the birds, or it's a Form and no species was found for it.
-- When a message's names are looked up, each known bird and county gets its official name, and nothing else changes. The rules above are about the messages after that, with a form as a species of its own in corrections.
-- A sighting counts exactly when its county is in the list and its bird is a species or a form there, and a form counts as its species. A year list has only official names of counties and species, each species once.
-- A sighting that stands has its species on its year list, or has an unknown name to report, or is of an Uncounted bird.
-- A checklist has just one thing to report for each unknown bird or county that has a sighting on it, with the earliest date of those, and none for any other name.
-
-**Lines**
-- Any species line, written back, parses to the same species, count and date.
+- **A duplicate changes nothing.** Every other message takes effect exactly once.
+- **Only mail from your address can change your checklist,** and only by replying to it, or to one of its resends or corrections. Every species, count, date and county on it is one that you sent.
+- **A bird that you send with its county and date is counted,** unless the message is a resend. If the message has a Message-ID, the bird stays until a later correction names its species, or has headings and no species lines.
+- **A 0 retracts that species from your checklist,** but only for the county and date that it gives, if it gives them. The bird stays off unless you list it again in that correction or a later one, or later send headings alone. This holds wherever the reply is in the inbox, unless it's one of some replies that answer each other in a circle.
+- **A correction with species lines leaves the other species alone.** One without them keeps every species and count.
+- **A species line doesn't move a sighting without a notice,** unless that message has a 0 for it, or gives the species a new date on its own line. If a message retracts a bird and leaves it listed for the same county and date, that gets a notice too.
+- **A resend brings back no retracted bird.** A new message with just the sightings that began one of your checklists changes no checklist.
+- **A forgotten list can follow in a reply.** If you send a new message with no sighting, a reply that has a bird with its county and date is taken as a new message.
+- **A species is on a county's year list exactly when it has a sighting there that year that still stands.** Its date is the earliest of those, and just the observers of that day are credited.
+- **With `--names`, only the club's counties and species are listed,** and a form counts as its species. Any other sighting that stands gets a notice, unless its bird is Uncounted.
+- **A species line that's written back reads the same,** with its species, count and date.
 
 ## What's only tested
-The proofs start from messages that have been read, and end before anything is printed. They say nothing of a run that crashes or never ends. So these are only tested:
+Reading and printing are only tested. That includes the mbox, headers, HTML and attachments, leaving out copies, finding the lines of a checklist and the mistyped ones, and telling that two spellings are one name. It also includes reading the club's list and looking up every message's names in it, passing each step's result to the next, and all the output, with its order, its notices and the exit codes.
 
-- reading the mbox, headers, bodies, HTML and attachments, and leaving out a copy of an old message
-- finding the lines in a message, what each one says and which are reported as mistyped, and deciding that two spellings are one name
-- reading the club's list: splitting its lines, passing each one on, finding the species above a form, which line is at fault, and that it has a county and a species
-- that every message has its names looked up, and that writing another name from the same line then leaves the year lists the same
-- whether a message is empty if it's in a circle, or if its lines could take a county or date from an empty one
-- that a list gives the same output in reply to an empty message as in a new one, which is proved only in the parts above
-- that the checklists come out the same whether corrections reply to a checklist or to its resend, which is proved only in the parts above
-- that just one message of a circle, its earliest, goes ahead of its parent, and that putting messages in order ends
-- that a zero or a move that changes nothing is reported
-- which line a "moved" or "again" notice names, and that no other line gets one
-- the order of a checklist's lines, and how often a repeated one appears
-- that the command passes the inbox to the merge and its result to the year lists, and all that it prints, including the notices and exit codes
+These rules are only tested too, or only proved in part:
 
-Five tests compare the whole program with a plain model on generated inboxes, with resends, empty messages, copies, lines that inherit a county or date, moves and their notices. Two of them have a club list, and mix the names of its lines. Another adds a resend to a thread whose dates are in any order, and expects the same checklist. Generated pages and style sheets are compared with the lines that a reader would see. Scripts run a million sightings, 60,000 resends with new Message-IDs, a list of 20,000 names, threads of 50,000 corrections and of 50,000 empty messages, and a page with 50,000 style rules through it.
+- Writing another name from the same line of the club's list leaves the year lists the same.
+- A correction has the same effect whether it replies to a checklist or to its resend.
+- A list gives the same output in reply to an empty message as in a new one. Telling whether a message is empty is only tested if it's in a circle, or if its lines could take a county or date from another.
+- Only the earliest message of a circle goes ahead of the one that it answers.
+- A 0 or a move that changes nothing is reported. A "moved" or "again" notice names the right line, and no other line gets one.
 
-A few things that only a bug could break are checked as it runs, and would stop it, such as that a message that's still waiting has a parent, and that a circle isn't empty.
+The tests in src/end_to_end/ run the whole command, and some compare it with a plain model on generated inboxes. The scripts in test/ run the built program on large ones, of up to a million sightings. `stet prove` checks the proofs, and `stet test --scripts` runs all the tests.
+
+A few things that only a bug could break are checked as the program runs, and would stop it.
