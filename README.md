@@ -122,14 +122,14 @@ The proofs cover every inbox, from when its messages have been read until just b
 
 - **A duplicate changes nothing.** Every other message takes effect exactly once.
 - **Only mail from your address can change your checklist,** and only by replying to it, or to one of its resends or corrections. Every species, count, date and county on it is one that you sent.
-- **A bird that you send with its county and date is counted,** unless the message is a resend. If the message has a Message-ID, the bird stays until a later correction names its species, or has headings and no species lines.
-- **A 0 retracts that species from your checklist,** but only for the county and date that it gives, if it gives them. The bird stays off unless you list it again in that correction or a later one, or later send headings alone. This holds wherever the reply is in the inbox, unless it's one of some replies that answer each other in a circle.
+- **A bird that you send with its county and date goes on your checklist,** unless the message is a resend. If the message has a Message-ID, the bird stays until a later correction names its species, or has headings and no species lines.
+- **A 0 in a reply to your checklist retracts that species,** but only for the county and date that it gives, if it gives them. The bird stays off unless you list it again in that correction or a later one, or later send headings alone. This holds wherever the reply is in the inbox, unless it's one of some replies that answer each other in a circle.
 - **A correction with species lines leaves the other species alone.** One without them keeps every species and count.
 - **A species line doesn't move a sighting without a notice,** unless that message has a 0 for it, or gives the species a new date on its own line. If a message retracts a bird and leaves it listed for the same county and date, that gets a notice too.
 - **A resend brings back no retracted bird.** A new message with just the sightings that began one of your checklists changes no checklist.
 - **A forgotten list can follow in a reply.** If you send a new message with no sighting, a reply that has a bird with its county and date is taken as a new message.
 - **A species is on a county's year list exactly when it has a sighting there that year that still stands.** Its date is the earliest of those, and just the observers of that day are credited.
-- **With `--names`, only the club's counties and species are listed,** and a form counts as its species. Any other sighting that stands gets a notice, unless its bird is Uncounted.
+- **With `--names`, only the club's counties and species are listed,** and a form counts as its species. Any other sighting that stands has its unknown name reported, unless its bird is Uncounted.
 - **A species line that's written back reads the same,** with its species, count and date.
 
 ## What's only tested
