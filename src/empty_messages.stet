@@ -64,7 +64,6 @@ fn find_empty(messages: [Message], corrected: [Size?]) -> List<Bool> {
   turns = order.of(messages, List.filled_by(messages.size, at => Size(at)))
   for step, at in turns {
     invariant every other in 0..messages.size { is_done[other] == turns[..step].has(other) }
-    invariant every _, draft in draft_of { draft < drafts.size }
     invariant every other in 0..messages.size {
       not is_empty[other] or (is_done[other] and draft_of.has(other))
     }

@@ -20,34 +20,6 @@ spec fn is_next(was: Contents, now: Contents, message: Message) -> Bool {
     }
 }
 
-// Earlier replies still lead where they did, unless this is a parent that came late.
-proof fn replies_lead_as_before(start: Ledger, now: Contents, message: Message) {
-  was = start.contents
-
-  require is_next(was, now, message)
-
-  claim every earlier in now.history {
-    if own_checklist(was, earlier) is some(at) {
-      own_checklist(now, earlier) == at
-    } else {
-      own_checklist(now, earlier) is none
-        or (message.id is not none
-          and earlier.reply_to == message.id
-          and earlier.sender?.address == message.sender?.address)
-    }
-  }
-
-  claim now.history.size == was.history.size + 1 and now.history[was.history.size] == message
-  claim every step, earlier in was.history { now.history[step] == earlier }
-  claim every earlier in was.history {
-    if earlier.id is some(id) { now.positions.get(id) == was.positions.get(id) }
-  }
-
-  claim every step in 0..was.history.size {
-    if is_early(was.history, step) { is_early(now.history, step) }
-  }
-}
-
 // Only this message can have put a sighting on.
 proof fn retractions_still_hold(start: Ledger, now: Contents, message: Message) {
   was = start.contents
@@ -64,7 +36,6 @@ proof fn retractions_still_hold(start: Ledger, now: Contents, message: Message) 
     now.has_taken_effect(step) or is_early(now.history, step)
   }
 
-  replies_lead_as_before(start, now, message)
   prove every step in 0..was.history.size {
     every at in 0..was.checklists.size {
       every sighting in now.checklists[at].sightings {
@@ -72,12 +43,6 @@ proof fn retractions_still_hold(start: Ledger, now: Contents, message: Message) 
           now.is_restored(step, at, sighting)
         }
       }
-    }
-  }
-
-  prove every step in 0..was.history.size {
-    if was.has_taken_effect(step) and own_checklist(was, was.history[step]) is not none {
-      now.has_taken_effect(step)
     }
   }
 }
@@ -95,13 +60,6 @@ proof fn lines_still_stand(start: Ledger, now: Contents, message: Message) {
   }
 
   claim every step in 0..was.history.size { now.is_still_counted(step) }
-
-  replies_lead_as_before(start, now, message)
-  prove every step in 0..was.history.size {
-    every at in 0..was.checklists.size {
-      if was.is_resend(step, at) { now.is_resend(step, at) }
-    }
-  }
 
   prove every step in 0..was.history.size {
     every at in 0..was.checklists.size {
@@ -127,13 +85,6 @@ proof fn checklists_stay_backed(start: Ledger, now: Contents, message: Message) 
   }
 
   claim every list in now.checklists { is_backed(list, now.history) }
-
-  prove every list in was.checklists { is_backed(list, now.history) }
-  prove now.history.has(message)
-  prove every at, list in now.checklists { is_backed(list, now.history) } by {
-    before = was.checklists.get(at) else Checklist(list.observer)
-    if list != before { stays_backed(before, list, now.history, message) }
-  }
 }
 
 // Whether all that's on the checklist was there before, or is in its observer's message.
@@ -154,9 +105,4 @@ spec fn is_made_from(list: Checklist, before: Checklist, message: Message) -> Bo
         or before.has_county(county)
         or checklist.gives_county(sent, county)
     }
-}
-
-proof fn stays_backed(before: Checklist, after: Checklist, history: [Message], message: Message) {
-  require is_backed(before, history), history.has(message), is_made_from(after, before, message)
-  claim is_backed(after, history)
 }

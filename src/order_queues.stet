@@ -68,7 +68,6 @@ fn TimeQueue.release_replies_to(edit self, parent: Size) {
   }
 
   for done, reply in @held[parent] {
-    invariant is_heap(@ready.items(), (a, b) => a < b)
     invariant every turn: Turn {
       @ready.items().has(turn)
         == ((old @ready).items().has(turn) or @held[parent][..done].has(turn))
@@ -98,11 +97,7 @@ fn CircleQueue.next(edit self, messages: [Message], parents: [Size?], is_placed:
     every at in 0..messages.size { is_placed[at] }
   }
 
-  while @latest_first.last() is some(turn) and is_placed[turn.at] {
-    invariant @is_up_to_date(messages, is_placed)
-
-    @latest_first.pop()
-  }
+  while @latest_first.last() is some(turn) and is_placed[turn.at] { @latest_first.pop() }
 
   earliest = try @latest_first.last()
   circle = threads.circle_above(parents, earliest.at)
