@@ -1,5 +1,5 @@
 // The order in which messages take effect. An export needn't be sorted, and a checklist that was
-// lost may be resent after its own correction.
+// delayed may arrive after its own correction.
 part order_queues, order_rules
 
 import ./inbox
